@@ -1,0 +1,3 @@
+# Site Mean Interpretation Portal
+
+An HTTP service on Postgres, for a paleomagnetism course. SPEC.md says what it's to do.

@@ -1,0 +1,22 @@
+// The tables.
+import server/db
+
+pub type Migrations {}
+
+// At startup the server runs any of these that it hasn't run before. To change a table, add a step
+// at the end, and never edit one that has run.
+pub Migrations is db.Schema {
+  steps = [
+    db.app_id("872c48ce64a8cbf0"),
+    db.step(
+      "create_site",
+      """
+        create table site (
+          id bigserial primary key,
+          name text not null unique,
+          max_deviation integer not null check (max_deviation between 0 and 900),
+          locked_at timestamptz)
+        """,
+    ),
+  ]
+}

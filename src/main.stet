@@ -1,0 +1,34 @@
+// A portal where students submit line and great-circle fits, which it combines into site means.
+// NOTES.md lists the rules that must always hold.
+
+import cores
+import settings
+import system
+import server/auth
+import server/config
+import server/db { Db }
+import server/http
+import ./database
+import ./sites
+
+fn add_routes(edit router: http.Router<()>) {
+  sites.add_routes(edit router)
+  router.health("/healthz", () => true)
+}
+
+fn main() {
+  system.private_file_modes()
+  host = settings.host("HOST") else "127.0.0.1"
+  port = settings.port("PORT") else 8080
+  http_config = http.Config { max_body: 65_536 }
+  http_config.validate(host)  // This comes first, since a migration can't be undone.
+
+  var opened = db.open_from_settings(db.all_serializable())
+  opened.migrate<database.Migrations>()
+
+  cores.each(config.core_count(port), _ => {
+    with Db = opened {
+      http.serve(host, port, http_config, auth.no_sign_in, http.json_errors, add_routes)
+    }
+  })
+}
