@@ -1,5 +1,9 @@
 // The tables.
 import server/db
+import server/idempotency_sql
+import server/jobs_sql
+import server/members_sql
+import server/session_sql
 
 pub type Migrations {}
 
@@ -18,5 +22,10 @@ pub Migrations is db.Schema {
           locked_at timestamptz)
         """,
     ),
+    members_sql.create_table,
+    members_sql.create_reset_table,
+    session_sql.create_table,
+    idempotency_sql.create_table,
+    jobs_sql.create_calls_table,
   ]
 }

@@ -4,14 +4,18 @@
 import cores
 import settings
 import system
-import server/auth
 import server/config
 import server/db { Db }
 import server/http
+import server/session
+import server/session_sql
+import ./access { Role }
+import ./accounts
 import ./database
 import ./sites
 
-fn add_routes(edit router: http.Router<()>) {
+fn add_routes(edit router: http.Router<Text>) {
+  accounts.add_routes(edit router)
   sites.add_routes(edit router)
   router.health("/healthz", () => true)
 }
@@ -20,15 +24,16 @@ fn main() {
   system.private_file_modes()
   host = settings.host("HOST") else "127.0.0.1"
   port = settings.port("PORT") else 8080
-  http_config = http.Config { max_body: 65_536 }
+  http_config = http.Config { max_body: 65_536, staff_role: Int(Role.instructor) }
   http_config.validate(host)  // This comes first, since a migration can't be undone.
 
   var opened = db.open_from_settings(db.all_serializable())
   opened.migrate<database.Migrations>()
+  with Db = opened { accounts.add_first_instructor() }
 
   cores.each(config.core_count(port), _ => {
-    with Db = opened {
-      http.serve(host, port, http_config, auth.no_sign_in, http.json_errors, add_routes)
+    with Db = opened, session.Sessions = session_sql.in_db() {
+      http.serve(host, port, http_config, accounts.identify, http.json_errors, add_routes)
     }
   })
 }

@@ -1,18 +1,13 @@
-// These tests run the real server beside an empty database, on a simulated network and clock.
-import keys { FakeKeys }
-import sql
-import server/db { Schema }
-import server/scenarios { anonymous }
-import server/test_db
+// Tests of the whole server. Each feature's are beside its module.
+import keys
+import server/scenarios
+import ./helpers { log_in, test_keys, with_server }
 
 with scenarios
+with Keys, keys.KeyChecks = test_keys()
 
-// The test database accepts any client, so its password is empty.
-with Keys, KeyChecks = FakeKeys.with_keys([("DATABASE_URL", "".bytes)])
-
-test "sites are listed" {
-  inserts: [Sql] = ["insert into site (name, max_deviation) values ('Flow 1', 50)"]
-  test_db.run(main, database.Migrations.steps, inserts: inserts, () => {
-    expect anonymous().get("/sites").text_at("items.0.name") == "Flow 1"
+test "a new portal has no sites" {
+  with_server(() => {
+    expect log_in("prof").get("/sites").int_at("items.size") == 0
   })
 }

@@ -1,0 +1,116 @@
+// Accounts and sessions. Nobody joins uninvited, since every student's fits enter the class's
+// means.
+import error
+import json { Json }
+import server/account { Password }
+import server/auth
+import server/db { Tx }
+import server/http { Anyone, NoLimit, Request, Response, SignedIn, Staff }
+import server/members
+import server/members_sql
+import server/password_reset
+import server/verbs { Verbs }
+import ./access { Role }
+
+const accounts = members_sql.Accounts {}
+
+pub fn add_routes(edit router: http.Router<Text>) {
+  router.read("GET /members", list_members)
+  router.write("POST /logout", log_out)
+
+  // A code is never stored, so a retry can't be sent the same one. It gets a new one.
+  router.change("POST /members", invite, key: :ignored)
+  router.change("POST /members/:id/reset", reset_password, key: :ignored)
+
+  // These hash a password. The library limits how often they can be tried.
+  router.with(members.slow, group => {
+    group.write("POST /join", join)
+    group.write("POST /login", log_in)
+    group.write("PUT /password", change_password)
+  })
+}
+
+pub fn add_first_instructor() {
+  members.add_admin_from_env(
+    "INSTRUCTOR_NAME",
+    "INSTRUCTOR_PASSWORD",
+    accounts,
+    Int(Role.instructor),
+  )
+}
+
+pub fn identify(request: http.SignInRequest) -> auth.SignIn<Text> {
+  members_sql.identify_caller(request, accounts)
+}
+
+data Person is Json { id: Text, name: Text, role: Role, has_joined: Bool }
+
+fn Person.of(member: members.Member) -> Person {
+  Person {
+    id: member.id,
+    name: member.name,
+    role: Role.of_rank(member.role),
+    has_joined: not member.invited,
+  }
+}
+
+fn reply_with(status: u16, member: members.Member) -> Response {
+  http.json(status, json.encode(Person.of(member)))
+}
+
+fn list_members(_: Staff<Text>) -> List<Person> { members_sql.list().items.map(Person.of) }
+
+data Invitation is Json { name: Text, role: Role }
+
+fn invite(instructor: Staff<Text>, edit tx: Tx, invitation: Invitation) -> Response {
+  (code, permission) = (auth.new_token(), members.as_staff(instructor))
+  member = password_reset.invite_by_hand(edit tx, invitation.name, code, permission, accounts)
+  rank = Int(invitation.role)
+  members.set_role(edit tx, member.id, rank, permission, accounts)
+  reply_with(201, members.Member { ..member, role: rank }).with_token("code", code)
+}
+
+// Ends a student's password and sessions, and invites them again. They keep their fits.
+fn reset_password(instructor: Staff<Text>, edit tx: Tx, id: Str) -> Response {
+  name = error.found(access.member_name(edit tx, instructor, id))
+  (code, permission) = (auth.new_token(), members.as_staff(instructor))
+  members.set_password(edit tx, id, members.no_password(), permission, accounts)
+  member = password_reset.invite_by_hand(edit tx, name, code, permission, accounts)
+  reply_with(200, member).with_token("code", code)
+}
+
+data Joining is Json { code: Text, password: Password }
+
+fn join(_: Anyone<NoLimit>, request: Request, joining: Joining) -> Response {
+  password_reset.finish(
+    request,
+    joining.code,
+    joining.password,
+    accounts,
+    (_, _) => http.empty(204),
+  )
+}
+
+data Credentials is Json { name: Text, password: Password }
+
+fn log_in(_: Anyone<NoLimit>, request: Request, given: Credentials) -> Response {
+  login = members.Login(given.name, given.password)
+  members.log_in(request, login, accounts, (_, member) => reply_with(200, member))
+}
+
+fn log_out(caller: SignedIn<Text>, request: Request) -> Response {
+  members.log_out(request, caller, accounts)
+}
+
+data PasswordChange is Json { old_password: Password, password: Password }
+
+fn change_password(caller: SignedIn<Text>, request: Request, change: PasswordChange) -> Response {
+  members.new_password(
+    request,
+    caller,
+    change.old_password,
+    change.password,
+    accounts,
+    (_, member) => { reply_with(200, member) },
+  )
+}

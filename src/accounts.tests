@@ -1,0 +1,63 @@
+import keys
+import server/scenarios { anonymous, as_user, kill, start }
+import ./helpers { enroll, id_of, test_keys, try_login, with_server }
+
+with scenarios
+with Keys, keys.KeyChecks = test_keys()
+
+test "an invitation works once, and only instructors invite" {
+  with_server(() => {
+    prof = helpers.log_in("prof")
+    code = helpers.invite(prof, "ann").text_at("code")
+    expect helpers.join("a guess", "ann's password").status() == 403
+    expect helpers.join(code, "ann's password").status() == 204
+    expect helpers.join(code, "a thief's password").status() == 403
+    expect helpers.invite(prof, "ANN").status() == 409
+
+    ann = helpers.log_in("ann")
+    expect ann.get("/sites").status() == 200 and anonymous().get("/sites").status() == 401
+    expect helpers.invite(ann, "bo").status() == 403 and ann.get("/members").status() == 403
+    expect prof.get("/members").text_at("1.role") == "student"
+    expect helpers.invite(enroll(prof, "assistant", "instructor"), "bo").status() == 201
+  })
+}
+
+test "a session outlasts a restart, and ends at logout" {
+  with_server(() => {
+    prof = helpers.log_in("prof")
+    kill()
+    start([])
+    expect prof.get("/sites").status() == 200
+    expect prof.post("/logout", "").status() == 204
+    expect prof.get("/sites").status() == 401
+  })
+}
+
+test "a new password ends the old one and its sessions" {
+  with_server(() => {
+    ann = enroll(helpers.log_in("prof"), "ann")
+    expect ann.put("/password", `{"old_password":"a guess","password":"magnetite 580"}`).status()
+      == 403
+    changed = ann.put("/password", `{"old_password":"ann's password","password":"magnetite 580"}`)
+    expect as_user("ann").with_login(changed).get("/sites").status() == 200
+    expect ann.get("/sites").status() == 401
+    expect try_login("ann", "ann's password").status() == 401
+    expect try_login("ann", "magnetite 580").status() == 200
+  })
+}
+
+test "an instructor resets a student's password, but not another instructor's" {
+  with_server(() => {
+    prof = helpers.log_in("prof")
+    (ann, assistant) = (enroll(prof, "ann"), enroll(prof, "assistant", "instructor"))
+    id = id_of("ann")
+    expect ann.post("/members/{id}/reset", "").status() == 403
+    expect assistant.post("/members/{id_of("prof")}/reset", "").status() == 403
+    expect prof.post("/members/nobody/reset", "").status() == 404
+
+    code = prof.post("/members/{id}/reset", "").text_at("code")
+    expect ann.get("/sites").status() == 401 and try_login("ann", "ann's password").status() == 401
+    expect helpers.join(code, "magnetite 580").status() == 204
+    expect try_login("ann", "magnetite 580").text_at("id") == id
+  })
+}

@@ -1,0 +1,40 @@
+// Helpers for tests that run the real server beside an empty database, on a simulated network and
+// clock.
+import json
+import keys { FakeKeys }
+import server/db { Schema }
+import server/scenarios { Reply, TestClient, anonymous, as_user }
+import server/test_db
+import ./database
+import ./main
+
+// The test database accepts any client, so its password is empty.
+pub fn test_keys() -> FakeKeys { FakeKeys.with_keys([("DATABASE_URL", "".bytes)]) }
+
+pub fn with_server(scene: fn()) {
+  settings: [Str] = ["INSTRUCTOR_NAME=prof", "INSTRUCTOR_PASSWORD=prof's password"]
+  test_db.run(main.main, database.Migrations.steps, settings: settings, scene)
+}
+
+pub fn try_login(name: Str, password: Str) -> Reply {
+  anonymous().post("/login", json.object().put("name", name).put("password", password).finish())
+}
+
+pub fn log_in(name: Str) -> TestClient {
+  as_user(name).with_login(try_login(name, "{name}'s password"))
+}
+
+pub fn invite(by: TestClient, name: Str, role: Str = "student") -> Reply {
+  by.post("/members", json.object().put("name", name).put("role", role).finish())
+}
+
+pub fn join(code: Str, password: Str) -> Reply {
+  anonymous().post("/join", json.object().put("code", code).put("password", password).finish())
+}
+
+pub fn enroll(prof: TestClient, name: Str, role: Str = "student") -> TestClient {
+  expect join(invite(prof, name, role).text_at("code"), "{name}'s password").status() == 204
+  log_in(name)
+}
+
+pub fn id_of(name: Str) -> Text { try_login(name, "{name}'s password").text_at("id") }
