@@ -1,0 +1,151 @@
+// The mean of lines and great circles, by McFadden and McElhinny (1988), "The combined analysis of
+// remagnetization circles and direct observations in palaeomagnetism".
+import json { Json }
+import ./angles { Declination, Deviation, Direction, Inclination, Vector }
+import ./selection { Fit, Kind }
+
+pub type Status =
+  | found
+  | no_lines
+  | undetermined  // The lines cancel out, or their mean is a plane's pole.
+  | unsettled     // The planes' points were still moving after `max_rounds`.
+
+pub Status is Json
+
+// The half-angle of the 95% confidence cone, in tenths of a degree.
+pub type Cone = Int where 0 <= it <= 1800
+
+pub data Mean {
+  status: Status,
+  lines: Size,
+  planes: Size,
+  declination: Declination? = none,
+  inclination: Inclination? = none,
+  precision: F64? = none,  // Fisher's k
+  cone: Cone? = none,
+  fit_ids: List<Int>,
+}
+
+pub Mean is Json { writes_null = true }
+
+const max_rounds = 100_000
+
+// The mean has stopped once a round moves it by less than this many radians.
+const stillness = 1e-10
+
+// A vector that's shorter than this is only rounding error, and points nowhere.
+const negligible = 1e-9
+
+// `submitted` may have any fits of one site, including those that were replaced.
+pub fn of(submitted: [Fit], limit: Deviation) -> Mean {
+  spec entered = selection.select(submitted, limit)
+  claim result.fit_ids == entered.map(fit => fit.id)
+  claim result.lines == entered.count(fit => fit.kind == :line)
+  claim result.planes == entered.count(fit => fit.kind == :plane)
+  claim (result.cone is not none)
+    == (result.status == :found and entered.size >= 3 and entered.any(fit => fit.kind == :line))
+  claim (result.declination is not none) == (result.status == :found)
+  claim (result.inclination is not none) == (result.status == :found)
+
+  fits = selection.select(submitted, limit)
+  (lines, poles) = (vectors_of(fits, :line), vectors_of(fits, :plane))
+  counted = Mean {
+    status: :no_lines,
+    lines: lines.size,
+    planes: poles.size,
+    fit_ids: fits.map(fit => fit.id),
+  }
+
+  if lines.is_empty() { return counted }
+
+  points = settle(sum(lines), poles) catch e {
+    return Mean {
+      ..counted,
+      status: match e {
+        :no_direction => :undetermined
+        :too_slow => :unsettled
+      },
+    }
+  }
+
+  all = lines + points
+  direction = Direction.of(sum(all))
+  scatter = Scatter.of(all, planes: poles.size)
+  Mean {
+    ..counted,
+    status: :found,
+    declination: direction.declination,
+    inclination: direction.inclination,
+    precision: scatter.precision().map(k => k.round_to(1)),
+    cone: if fits.size >= 3 { scatter.cone() } else { none },
+  }
+}
+
+fn vectors_of(fits: [Fit], kind: Kind) -> List<Vector> {
+  fits.filter(fit => fit.kind == kind).map(fit => fit.direction.unit_vector())
+}
+
+fn sum(vectors: [Vector]) -> Vector {
+  var total = Vector.zero()
+  for vector in vectors { total += vector }
+  total
+}
+
+fn unit(vector: Vector) -> Vector? {
+  if vector.length() < negligible { none } else { vector.normalize() }
+}
+
+// Returns none if `target` is the pole, since the whole circle is then equally near.
+fn nearest_on_circle(pole: Vector, target: Vector) -> Vector? {
+  unit(target - pole.scale(target.dot(pole)))
+}
+
+type NoMean = no_direction | too_slow
+
+// Returns the point that each plane contributes. All the points move at once, so the order of the
+// fits doesn't matter.
+fn settle(line_sum: Vector, poles: [Vector], rounds: Int = max_rounds) -> List<Vector> {
+  var mean = unit(line_sum) else fail NoMean.no_direction
+  for _ in 0..rounds {
+    // A plane with no nearest point sits this round out, since the others may yet move the mean.
+    points = poles.filter_map(pole => nearest_on_circle(pole, mean))
+    next = unit(line_sum + sum(points)) else fail NoMean.no_direction
+    if (next - mean).length() < stillness {
+      if points.size < poles.size { fail NoMean.no_direction }
+      return points
+    }
+
+    // Circles cross on both sides of the sphere, and the lines say which side is meant.
+    mean = if next.dot(line_sum) < 0.0 { -next } else { next }
+  }
+
+  fail NoMean.too_slow
+}
+
+data Scatter {
+  weight: F64,  // A line counts for one and a plane for a half, since its point is free to slide.
+  resultant: F64,  // The length of the sum of the unit vectors.
+  shortfall: F64,  // How far that is from their count.
+}
+
+fn Scatter.of(vectors: [Vector], planes: Size) -> Scatter {
+  total = sum(vectors)
+  mean = total.normalize() else panic("a settled mean has a direction")
+
+  // Subtracting the resultant from the count would lose every digit for a tight cluster.
+  var shortfall = 0.0
+  for vector in vectors { shortfall += (vector - mean).length_squared() / 2.0 }
+  Scatter { weight: F64(vectors.size) - F64(planes) / 2.0, resultant: total.length(), shortfall }
+}
+
+// Returns none if there's no scatter to measure, as with one fit, or fits that agree exactly.
+fn Scatter.precision(self) -> F64? {
+  if @shortfall < negligible * negligible { none } else { (@weight - 1.0) / @shortfall }
+}
+
+fn Scatter.cone(self) -> Cone {
+  // With k = (weight - 1) / shortfall, this is the paper's 1 - cos(alpha95).
+  drop = @shortfall / @resultant * (20.0.pow(1.0 / (@weight - 1.0)) - 1.0)
+  if drop >= 2.0 { return 1800 }  // The cone takes in the whole sphere.
+  angles.to_tenths((1.0 - drop).acos(), 0, 1800) else panic("an arc cosine is at most half a turn")
+}
