@@ -28,3 +28,23 @@ pub Sites is row_ids.Table {
 }
 
 pub fn sites() -> sql.Rows<Sites> { Sites.rows().read_only() }
+
+pub fn sites_to_edit(_: Staff<Text>) -> sql.Writable<Sites, sql.Everyone> { Sites.rows() }
+
+pub type Specimens {}
+
+Specimens is tables.Shared {
+  name = "specimen"
+  fixed = ["site_id"]
+}
+
+pub Specimens is row_ids.Table {
+  Key = Int
+  fn column() -> row_ids.Column { Specimens.whole().ids_in("id") }
+}
+
+pub fn specimens() -> sql.Rows<Specimens> { Specimens.rows().read_only() }
+
+pub fn specimens_to_edit(_: Staff<Text>) -> sql.Writable<Specimens, sql.Everyone> {
+  Specimens.rows()
+}

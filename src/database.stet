@@ -27,5 +27,15 @@ pub Migrations is db.Schema {
     session_sql.create_table,
     idempotency_sql.create_table,
     jobs_sql.create_calls_table,
+    db.step(
+      "create_specimen",
+      """
+        create table specimen (
+          id bigserial primary key,
+          site_id bigint not null references site,
+          name text not null,
+          unique (site_id, name))
+        """,
+    ),
   ]
 }

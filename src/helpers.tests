@@ -38,3 +38,10 @@ pub fn enroll(prof: TestClient, name: Str, role: Str = "student") -> TestClient 
 }
 
 pub fn id_of(name: Str) -> Text { try_login(name, "{name}'s password").text_at("id") }
+
+// Its limit is 5 degrees, and its specimens are a, b, c and d.
+pub fn add_site(prof: TestClient, name: Str) -> Int {
+  specimens: List<Text> = ["a", "b", "c", "d"]
+  body = json.object().put("name", name).put("max_deviation", 50).put("specimens", specimens)
+  prof.post("/sites", body.finish()).int_at("id")
+}

@@ -1,19 +1,126 @@
-// The sites that the class has sampled.
+// The sites that the class has sampled. Instructors list each one's specimens, set its limit on a
+// fit's deviation, and lock it.
+import error
+import format
 import json { Json }
 import sql { Row }
-import server/db { Page }
-import server/http { SignedIn }
+import server/db { Page, Tx }
+import server/http { Created, SignedIn, Staff }
 import server/owned
 import server/row_ids { Id }
 import server/verbs { Verbs }
-import ./access { Sites }
+import ./access { Sites, Specimens }
+import ./angles { Deviation }
 
-pub fn add_routes(edit router: http.Router<Text>) { router.read("GET /sites", list_sites) }
+pub fn add_routes(edit router: http.Router<Text>) {
+  router.read("GET /sites", list_sites)
+  router.query("GET /sites/:id", show_site)
+  router.change("POST /sites", add_site)
+  router.change("POST /sites/:id/specimens", add_specimens)
+  router.change("PUT /sites/:id/limit", set_limit)
+  router.change("POST /sites/:id/lock", lock)
+}
 
-pub data Site { id: Id<Sites>, name: Text, max_deviation: Int, locked_at: Moment? }
+const max_specimens = 200
+
+pub type Name = Text where 1 <= it.char_count() <= 100 and it == it.trim()
+
+pub data Site { id: Id<Sites>, name: Text, max_deviation: Deviation, locked_at: Moment? }
 pub Site is Json { writes_null = true }
 pub Site is Row
 
+data Specimen is Json, Row { id: Id<Specimens>, name: Text }
+data SiteView is Json { site: format.Flat<Site>, specimens: List<Specimen> }
+
+fn view(edit tx: Tx, take site: Site) -> SiteView {
+  specimens = tx.all<Specimen>(
+    "select id, name from {access.specimens()} where site_id = {site.id} order by id"
+  )
+  SiteView { site: format.Flat(site), specimens }
+}
+
+pub fn find(edit tx: Tx, id: Int) -> Site { error.found(tx.find<Site>(access.sites(), id)) }
+
+fn Site.check_open(self) {
+  if @locked_at is not none {
+    fail error.conflict("the site is locked", code: "site_locked")
+  }
+}
+
+fn find_to_change(edit tx: Tx, instructor: Staff<Text>, id: Int) -> Site {
+  error.found(tx.find_for_update<Site>(access.sites_to_edit(instructor), id))
+}
+
 fn list_sites(_: SignedIn<Text>, paging: owned.Wanted<100>) -> Page<Site> {
   db.page<Site>(access.sites(), "id", paging.page())
+}
+
+fn show_site(_: SignedIn<Text>, edit tx: Tx, id: Int) -> SiteView {
+  site = find(edit tx, id)
+  view(edit tx, site)
+}
+
+data NewSite is Json { name: Name, max_deviation: Deviation, specimens: List<Name> = [] }
+
+fn add_site(instructor: Staff<Text>, edit tx: Tx, new: NewSite) -> Created<SiteView> {
+  site = tx.execute_one<Site>("""
+    insert into {access.sites_to_edit(instructor)} (name, max_deviation)
+    values ({new.name}, {new.max_deviation}) on conflict (name) do nothing returning *
+    """)
+    else fail error.conflict("a site has that name", code: "name_taken")
+  insert_specimens(edit tx, instructor, site, new.specimens)
+  Created(view(edit tx, site))
+}
+
+data NewSpecimens is Json { specimens: List<Name> }
+
+fn add_specimens(
+  instructor: Staff<Text>,
+  edit tx: Tx,
+  id: Int,
+  new: NewSpecimens,
+) -> Created<SiteView> {
+  site = find_to_change(edit tx, instructor, id)
+  site.check_open()
+  insert_specimens(edit tx, instructor, site, new.specimens)
+  Created(view(edit tx, site))
+}
+
+data SpecimenRow is Row { site_id: Id<Sites>, name: Text }
+
+fn insert_specimens(edit tx: Tx, instructor: Staff<Text>, site: Site, new: [Name]) {
+  specimens = access.specimens_to_edit(instructor)
+  var names = Set.of(tx.all<Text>("select name from {specimens} where site_id = {site.id}"))
+  for name in new {
+    if not names.add(name) {
+      fail error.conflict("a specimen is listed twice", code: "name_taken")
+    }
+  }
+
+  if names.size > max_specimens {
+    fail error.conflict("a site has at most {max_specimens} specimens", code: "too_many_specimens")
+  }
+
+  _ = tx.insert_all(specimens, new.map(name => SpecimenRow { site_id: site.id, name }))
+}
+
+data NewLimit is Json { max_deviation: Deviation }
+
+fn set_limit(instructor: Staff<Text>, edit tx: Tx, id: Int, new: NewLimit) -> Site {
+  site = find_to_change(edit tx, instructor, id)
+  site.check_open()
+  changed = Site { ..site, max_deviation: new.max_deviation }
+  tx.save(access.sites_to_edit(instructor), site, changed)
+  changed
+}
+
+// Locking a site again changes nothing.
+fn lock(instructor: Staff<Text>, edit tx: Tx, id: Int) -> Site {
+  site = find_to_change(edit tx, instructor, id)
+  if site.locked_at is not none { return site }
+  error.found(
+    tx.execute_one<Site>(
+      "update {access.sites_to_edit(instructor)} set locked_at = now() where id = {id} returning *"
+    )
+  )
 }
