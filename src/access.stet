@@ -1,11 +1,13 @@
 // Which rows a caller may reach. A statement can name a table only through one of these functions.
+import error
 import json { Json }
 import sql
 import server/db { Tx }
-import server/http { Staff }
+import server/http { SignedIn, Staff }
 import server/members_sql
 import server/row_ids
 import server/tables
+import server/verbs
 
 // In order of rank, since the library knows a role by its number. Its `Staff` are the instructors.
 pub type Role = student | instructor
@@ -13,6 +15,17 @@ pub Role is Json
 
 pub fn Role.of_rank(rank: Int) -> Role {
   if rank >= Int(Role.instructor) { :instructor } else { :student }
+}
+
+// Instructors outrank students, but their fits mustn't enter the class's means.
+pub check Student { by: SignedIn<Text> }
+
+pub Student is verbs.Caller<Text> {
+  checks = ["student"]
+  fn admit(take by: SignedIn<Text>, _given: (), edit _tx: Tx) -> Student {
+    if Role.of_rank(by.role) != :student { fail error.forbidden("only students submit fits") }
+    Student { by }
+  }
 }
 
 pub fn member_name(edit tx: Tx, _: Staff<Text>, id: Str) -> Text? {
@@ -28,6 +41,11 @@ pub Sites is row_ids.Table {
 }
 
 pub fn sites() -> sql.Rows<Sites> { Sites.rows().read_only() }
+
+// Keeps others from changing the site until this transaction ends.
+pub fn hold_site(edit tx: Tx, id: Int) {
+  _ = tx.one<Int>("select id from {Sites.rows()} where id = {id} for share")
+}
 
 pub fn sites_to_edit(_: Staff<Text>) -> sql.Writable<Sites, sql.Everyone> { Sites.rows() }
 
@@ -48,3 +66,12 @@ pub fn specimens() -> sql.Rows<Specimens> { Specimens.rows().read_only() }
 pub fn specimens_to_edit(_: Staff<Text>) -> sql.Writable<Specimens, sql.Everyone> {
   Specimens.rows()
 }
+
+pub type Fits {}
+
+Fits is tables.OfMember {
+  name = "fit"
+  member_column = "student_id"
+}
+
+pub fn own_fits(student: Student) -> sql.Writable<Fits> { Fits.writable(student.by.owner()) }

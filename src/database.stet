@@ -37,5 +37,24 @@ pub Migrations is db.Schema {
           unique (site_id, name))
         """,
     ),
+    db.step(
+      "create_fit",
+      """
+        alter table specimen add unique (site_id, id);
+        create table fit (
+          id bigserial primary key,
+          student_id text not null references st_member,
+          site_id bigint not null,
+          specimen_id bigint not null,
+          revision integer not null check (revision >= 1),
+          kind text not null check (kind in ('line', 'plane')),
+          declination integer not null check (declination between 0 and 3599),
+          inclination integer not null check (inclination between -900 and 900),
+          deviation integer not null check (deviation between 0 and 900),
+          submitted_at timestamptz not null default now(),
+          foreign key (site_id, specimen_id) references specimen (site_id, id),
+          unique (site_id, student_id, specimen_id, revision))
+        """,
+    ),
   ]
 }

@@ -45,3 +45,21 @@ pub fn add_site(prof: TestClient, name: Str) -> Int {
   body = json.object().put("name", name).put("max_deviation", 50).put("specimens", specimens)
   prof.post("/sites", body.finish()).int_at("id")
 }
+
+pub fn send_fit(
+  student: TestClient,
+  site: Int,
+  specimen: Str,
+  declination: Int,
+  inclination: Int,
+  deviation: Int = 10,
+  kind: Str = "line",
+) -> Reply {
+  body = json.object()
+    .put("specimen", specimen)
+    .put("kind", kind)
+    .put("declination", declination)
+    .put("inclination", inclination)
+    .put("deviation", deviation)
+  student.post("/sites/{site}/fits", body.finish())
+}

@@ -12,11 +12,13 @@ import server/session_sql
 import ./access { Role }
 import ./accounts
 import ./database
+import ./fits
 import ./sites
 
 fn add_routes(edit router: http.Router<Text>) {
   accounts.add_routes(edit router)
   sites.add_routes(edit router)
+  fits.add_routes(edit router)
   router.health("/healthz", () => true)
 }
 

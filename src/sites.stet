@@ -47,6 +47,13 @@ fn Site.check_open(self) {
   }
 }
 
+// Fails unless the site is open. An instructor's lock then waits for this transaction, so nothing
+// is saved after a lock has been answered. Serializable transactions alone would allow that.
+pub fn hold_open(edit tx: Tx, id: Int) {
+  access.hold_site(edit tx, id)
+  find(edit tx, id).check_open()
+}
+
 fn find_to_change(edit tx: Tx, instructor: Staff<Text>, id: Int) -> Site {
   error.found(tx.find_for_update<Site>(access.sites_to_edit(instructor), id))
 }
