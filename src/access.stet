@@ -3,11 +3,12 @@ import error
 import json { Json }
 import sql
 import server/db { Tx }
-import server/http { SignedIn, Staff }
+import server/http { MaybeStaff, SignedIn, Staff }
 import server/members_sql
 import server/row_ids
 import server/tables
 import server/verbs
+import ./selection { Fit }
 
 // In order of rank, since the library knows a role by its number. Its `Staff` are the instructors.
 pub type Role = student | instructor
@@ -75,3 +76,26 @@ Fits is tables.OfMember {
 }
 
 pub fn own_fits(student: Student) -> sql.Writable<Fits> { Fits.writable(student.by.owner()) }
+
+// Instructors see everyone's fits, and a student only their own.
+pub fn visible_fits(user: MaybeStaff<Text>) -> sql.Rows<Fits> {
+  if user.staff is some(instructor) { return Fits.whole().for_staff(instructor).read_only() }
+  Fits.readable(user.caller.owner())
+}
+
+// Fails with 404 if there's no such member, or the caller may not see their fits.
+pub fn student_fits(edit tx: Tx, user: MaybeStaff<Text>, id: Str) -> sql.Rows<Fits> {
+  is_visible = if user.staff is some(instructor) {
+    member_name(edit tx, instructor, id) is not none
+  } else {
+    id == user.caller.id
+  }
+
+  if not is_visible { fail error.not_found() }
+  visible_fits(user).where("student_id = {id}")
+}
+
+// Everyone's, whoever is asking. package.stet lets only means.stet call this.
+pub fn class_fits(site_id: Int) -> sql.Rows<Fit> {
+  Fits.whole().any_owner_read<Fit>("site_id = {site_id}")
+}

@@ -13,12 +13,14 @@ import ./access { Role }
 import ./accounts
 import ./database
 import ./fits
+import ./means
 import ./sites
 
 fn add_routes(edit router: http.Router<Text>) {
   accounts.add_routes(edit router)
   sites.add_routes(edit router)
   fits.add_routes(edit router)
+  means.add_routes(edit router)
   router.health("/healthz", () => true)
 }
 

@@ -1,0 +1,34 @@
+// Reports a site's mean, for the whole class or for one student. Means aren't stored, so none can
+// be out of date.
+import server/db { Tx }
+import server/http { MaybeStaff, Request, SignedIn }
+import server/verbs { Verbs }
+import ./access
+import ./mean { Mean }
+import ./selection { Fit }
+import ./sites { Site }
+
+pub fn add_routes(edit router: http.Router<Text>) {
+  // These read every revision of every fit at the site.
+  router.with(http.Options { cpu: 10s }, group => {
+    group.read("GET /sites/:id/mean", class_mean)
+    group.read("GET /sites/:id/means/:student_id", student_mean)
+  })
+}
+
+fn class_mean(_: SignedIn<Text>, request: Request, id: Int) -> Mean {
+  (site, fits) = db.snapshot(tx => {
+    (sites.find(edit tx, id), tx.all<Fit>("select * from {access.class_fits(id)} order by id"))
+  })
+
+  request.compute(() => mean.of(fits, site.max_deviation))
+}
+
+fn student_mean(caller: MaybeStaff<Text>, request: Request, id: Int, student_id: Str) -> Mean {
+  (site, fits) = db.snapshot(tx => {
+    rows = access.student_fits(edit tx, caller, student_id)
+    (sites.find(edit tx, id), tx.all<Fit>("select * from {rows} where site_id = {id} order by id"))
+  })
+
+  request.compute(() => mean.of(fits, site.max_deviation))
+}

@@ -1,0 +1,50 @@
+import keys
+import server/scenarios
+import ./helpers { add_site, enroll, id_of, log_in, send_fit, test_keys, with_server }
+
+with scenarios
+with Keys, keys.KeyChecks = test_keys()
+
+test "a mean follows revisions and the limit" {
+  with_server(() => {
+    prof = log_in("prof")
+    (ann, site, other) = (enroll(prof, "ann"), add_site(prof, "Flow 1"), add_site(prof, "Flow 2"))
+    path = "/sites/{site}/means/{id_of("ann")}"
+    expect ann.get(path).text_at("status") == "no_lines"
+
+    _ = send_fit(ann, other, "a", 0, 0)
+    _ = send_fit(ann, site, "a", 100, 100)
+    _ = send_fit(ann, site, "a", 1850, -400)
+    _ = send_fit(ann, site, "b", 900, 50, deviation: 50, kind: "plane")
+    _ = send_fit(ann, site, "c", 2300, 400, deviation: 51, kind: "plane")
+    expect ann.get(path).json_at("fit_ids") == "[3,4]" and ann.get(path).json_at("cone") == "null"
+
+    _ = prof.put("/sites/{site}/limit", `{"max_deviation":51}`)
+    expected = `{"status":"found","lines":1,"planes":2,"declination":1808,"inclination":-391,`
+      + `"precision":248.3,"cone":130,"fit_ids":[3,4,5]}`
+    expect ann.get(path).body == expected and ann.get("/sites/{site}/mean").body == expected
+
+    _ = prof.post("/sites/{site}/lock", "")
+    expect prof.get(path).body == expected
+  })
+}
+
+test "the class's mean has each specimen once, and a student's has only their own fits" {
+  with_server(() => {
+    prof = log_in("prof")
+    (ann, bo, site) = (enroll(prof, "ann"), enroll(prof, "bo"), add_site(prof, "Flow 1"))
+    _ = send_fit(ann, site, "a", 100, 400)
+    _ = send_fit(ann, site, "b", 200, 400)
+    _ = send_fit(bo, site, "b", 300, 400)
+    _ = send_fit(bo, site, "c", 400, 400)
+    _ = send_fit(bo, site, "a", 500, 400, deviation: 200)
+
+    anns = "/sites/{site}/means/{id_of("ann")}"
+    expect ann.get("/sites/{site}/mean").json_at("fit_ids") == "[1,3,4]"
+    expect ann.get(anns).json_at("fit_ids") == "[1,2]"
+    expect prof.get(anns).json_at("fit_ids") == "[1,2]"
+    expect bo.get(anns).status() == 404
+    expect prof.get("/sites/{site}/means/nobody").status() == 404
+    expect prof.get("/sites/99/mean").status() == 404
+  })
+}
