@@ -1,14 +1,15 @@
 // Which rows a caller may reach. A statement can name a table only through one of these functions.
 import error
 import json { Json }
-import sql
+import sql { Row }
 import server/db { Tx }
 import server/http { MaybeStaff, SignedIn, Staff }
 import server/members_sql
 import server/row_ids
 import server/tables
 import server/verbs
-import ./selection { Fit }
+import ./angles { Declination, Deviation, Inclination }
+import ./selection { Fit, Kind }
 
 // In order of rank, since the library knows a role by its number. Its `Staff` are the instructors.
 pub type Role = student | instructor
@@ -98,4 +99,40 @@ pub fn student_fits(edit tx: Tx, user: MaybeStaff<Text>, id: Str) -> sql.Rows<Fi
 // Everyone's, whoever is asking. package.stet lets only means.stet call this.
 pub fn class_fits(site_id: Int) -> sql.Rows<Fit> {
   Fits.whole().any_owner_read<Fit>("site_id = {site_id}")
+}
+
+// A fit with what a person needs to make sense of it.
+pub data Submission is Json, Row {
+  id: Int,
+  student_id: Text,
+  student: Text,
+  site_id: Int,
+  site: Text,
+  specimen: Text,
+  revision: Int,
+  kind: Kind,
+  declination: Declination,
+  inclination: Inclination,
+  deviation: Deviation,
+  is_latest: Bool,
+  is_over_limit: Bool,
+  submitted_at: Moment,
+}
+
+// `fits` has to have all of a student's revisions, or none.
+pub fn submissions(fits: sql.Rows<Fits>) -> sql.Rows<Submission> {
+  """
+    select fit.id, fit.student_id, member.name as student, fit.site_id, site.name as site,
+      specimen.name as specimen, fit.revision, fit.kind, fit.declination, fit.inclination,
+      fit.deviation, fit.deviation > site.max_deviation as is_over_limit, fit.submitted_at,
+      not exists (
+        select from {fits} later
+        where later.site_id = fit.site_id and later.student_id = fit.student_id
+          and later.specimen_id = fit.specimen_id and later.revision > fit.revision
+      ) as is_latest
+    from {fits} fit
+    join {sites()} site on site.id = fit.site_id
+    join {specimens()} specimen on specimen.id = fit.specimen_id
+    join {members_sql.member_names()} member on member.id = fit.student_id
+    """
 }

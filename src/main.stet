@@ -14,6 +14,7 @@ import ./accounts
 import ./database
 import ./fits
 import ./means
+import ./search
 import ./sites
 
 fn add_routes(edit router: http.Router<Text>) {
@@ -21,6 +22,7 @@ fn add_routes(edit router: http.Router<Text>) {
   sites.add_routes(edit router)
   fits.add_routes(edit router)
   means.add_routes(edit router)
+  search.add_routes(edit router)
   router.health("/healthz", () => true)
 }
 

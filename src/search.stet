@@ -1,0 +1,51 @@
+// Searches submissions. Instructors search the whole class's, and a student their own.
+import filters
+import sql { Row }
+import server/db { Page }
+import server/db_query { column }
+import server/http { MaybeStaff }
+import server/owned
+import server/verbs { Verbs }
+import ./access { Submission }
+
+pub fn add_routes(edit router: http.Router<Text>) { router.read("GET /fits", list_fits) }
+
+pub data Search is http.Query { filter: Text = "", sort: Text = "" }
+
+// Fails with 400 if the filter or the sort order is invalid.
+pub fn Search.over(self, submissions: sql.Rows<Submission>) -> db_query.Query {
+  filter = if @filter.is_blank() { filters.everything() } else { filters.parse(@filter) }
+  db_query.build(
+    "fits",
+    filter,
+    filters.parse_sort(@sort),
+    _ => db_query.table(
+      submissions,
+      fields: [
+        column("id", :int),
+        column("student_id", :text),
+        column("student", :text),
+        column("site_id", :int),
+        column("site", :text),
+        column("specimen", :text),
+        column("revision", :int),
+        column("kind", :text),
+        column("declination", :int),
+        column("inclination", :int),
+        column("deviation", :int),
+        column("is_latest", :bool),
+        column("is_over_limit", :bool),
+        column("submitted_at", :time),
+      ],
+      rule: filters.everything(),
+    ),
+  )
+}
+
+fn list_fits(
+  caller: MaybeStaff<Text>,
+  search: Search,
+  paging: owned.Wanted<100>,
+) -> Page<Submission> {
+  search.over(access.submissions(access.visible_fits(caller))).page<Submission>(paging.page())
+}
