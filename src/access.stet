@@ -1,4 +1,5 @@
 // Which rows a caller may reach. A statement can name a table only through one of these functions.
+import csv { Csv }
 import error
 import json { Json }
 import sql { Row }
@@ -78,9 +79,13 @@ Fits is tables.OfMember {
 
 pub fn own_fits(student: Student) -> sql.Writable<Fits> { Fits.writable(student.by.owner()) }
 
+pub fn all_fits(instructor: Staff<Text>) -> sql.Rows<Fits> {
+  Fits.whole().for_staff(instructor).read_only()
+}
+
 // Instructors see everyone's fits, and a student only their own.
 pub fn visible_fits(user: MaybeStaff<Text>) -> sql.Rows<Fits> {
-  if user.staff is some(instructor) { return Fits.whole().for_staff(instructor).read_only() }
+  if user.staff is some(instructor) { return all_fits(instructor) }
   Fits.readable(user.caller.owner())
 }
 
@@ -102,7 +107,7 @@ pub fn class_fits(site_id: Int) -> sql.Rows<Fit> {
 }
 
 // A fit with what a person needs to make sense of it.
-pub data Submission is Json, Row {
+pub data Submission is Csv, Json, Row {
   id: Int,
   student_id: Text,
   student: Text,

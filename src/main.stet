@@ -13,6 +13,7 @@ import ./access { Role }
 import ./accounts
 import ./database
 import ./fits
+import ./grading
 import ./means
 import ./search
 import ./sites
@@ -23,6 +24,7 @@ fn add_routes(edit router: http.Router<Text>) {
   fits.add_routes(edit router)
   means.add_routes(edit router)
   search.add_routes(edit router)
+  grading.add_routes(edit router)
   router.health("/healthz", () => true)
 }
 
