@@ -1,5 +1,6 @@
 // The tables.
 import server/db
+import server/db_rules
 import server/idempotency_sql
 import server/jobs_sql
 import server/members_sql
@@ -55,6 +56,16 @@ pub Migrations is db.Schema {
           foreign key (site_id, specimen_id) references specimen (site_id, id),
           unique (site_id, student_id, specimen_id, revision))
         """,
+    ),
+
+    // The routes refuse these first. The database does too, for routes that are added later.
+    db_rules.on_update("fit_is_final", "fit", "false"),
+    db_rules.on_delete("fit_is_kept", "fit", "false"),
+    db_rules.on_update("locked_site_is_final", "site", "old.locked_at is null"),
+    db_rules.on_insert(
+      "fit_needs_open_site",
+      "fit",
+      "exists (select from site where site.id = new.site_id and site.locked_at is null)",
     ),
   ]
 }

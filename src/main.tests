@@ -1,7 +1,11 @@
 // Tests of the whole server. Each feature's are beside its module.
 import keys
+import sql
+import server/access_test { Customer }
+import server/db
 import server/scenarios
-import ./helpers { log_in, test_keys, with_server }
+import server/test_db
+import ./helpers { add_site, enroll, id_of, log_in, send_fit, test_keys, with_server }
 
 with scenarios
 with Keys, keys.KeyChecks = test_keys()
@@ -10,4 +14,75 @@ test "a new portal has no sites" {
   with_server(() => {
     expect log_in("prof").get("/sites").int_at("items.size") == 0
   })
+}
+
+fn is_refused(statement: sql.Statement) -> Bool {
+  with db.Pool = db.new_pool(), db.Db = test_db.of_scene() {
+    _ = db.execute(statement) catch _ { return true }
+  }
+
+  false
+}
+
+test "the database itself keeps fits in range and final, and locked sites as they are" {
+  with_server(() => {
+    prof = log_in("prof")
+    (ann, site) = (enroll(prof, "ann"), add_site(prof, "Flow 1"))
+    _ = send_fit(ann, site, "a", 0, 0)
+    expect not is_refused(revise(3599, -900))
+    expect is_refused(revise(3600, 0)) and is_refused(revise(-1, 0)) and is_refused(revise(0, 901))
+    expect is_refused("update fit set deviation = 0") and is_refused("delete from fit")
+    expect not is_refused("update site set max_deviation = 60")
+
+    _ = prof.post("/sites/{site}/lock", "")
+    expect is_refused(revise(0, 0))
+    expect is_refused("update site set max_deviation = 70")
+    expect is_refused("update site set locked_at = null")
+  })
+}
+
+fn revise(declination: Int, inclination: Int) -> sql.Statement {
+  """
+    insert into fit
+      (student_id, site_id, specimen_id, revision, kind, declination, inclination, deviation)
+    select student_id, site_id, specimen_id, revision + 1, kind, {declination}, {inclination}, 0
+    from fit order by id desc limit 1
+    """
+}
+
+fn set_up_student(name: Str) -> Customer {
+  prof = log_in("prof")
+  (student, site) =
+    (enroll(prof, name), add_site(prof, "Site {prof.get("/sites").int_at("items.size")}"))
+  for specimen in ["a", "b"] { _ = send_fit(student, site, specimen, 100, 400) }
+  _ = student.get("/sites/{site}/means/{id_of(name)}")
+  _ = student.get("/fits?after={student.get("/fits?limit=1").text_at("next")}")
+  _ = student.get("/fits?filter=is_latest&sort=-id")
+  _ = prof.get("/fits.csv?filter=is_latest&sort=-id")
+  Customer {
+    people: [student],
+    staff: [prof],
+    staff_only: [
+      "/members/*",
+      "POST /sites",
+      "/sites/:id/specimens",
+      "/sites/:id/limit",
+      "/sites/:id/lock",
+      "/fits.csv",
+      "/means.csv",
+    ],
+  }
+}
+
+// This finds each route by itself, and fails if one student can see or change another's data.
+test "each route keeps students apart" {
+  set_time_limit(5m)
+  access_test.run(with_server, set_up_student, [
+    :shared("GET /sites"),
+    :shared("GET /sites/:id"),
+    :shared("GET /sites/:id/mean"),
+    :shared_input("POST /join", "code"),
+    :shared_input("POST /sites/:id/fits", "id"),
+    :shared_input("GET /sites/:id/means/:student_id", "id"),
+  ])
 }
