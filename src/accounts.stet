@@ -30,13 +30,10 @@ pub fn add_routes(edit router: http.Router<Text>) {
   })
 }
 
+// They outrank the instructors whom they invite, and so can renew a lost invitation or password.
 pub fn add_first_instructor() {
-  members.add_admin_from_env(
-    "INSTRUCTOR_NAME",
-    "INSTRUCTOR_PASSWORD",
-    accounts,
-    Int(Role.instructor),
-  )
+  rank = Int(Role.instructor) + 1
+  members.add_admin_from_env("INSTRUCTOR_NAME", "INSTRUCTOR_PASSWORD", accounts, rank)
 }
 
 pub fn identify(request: http.SignInRequest) -> auth.SignIn<Text> {
@@ -70,7 +67,8 @@ fn invite(instructor: Staff<Text>, edit tx: Tx, invitation: Invitation) -> Respo
   reply_with(201, members.Member { ..member, role: rank }).with_token("code", code)
 }
 
-// Ends a student's password and sessions, and invites them again. They keep their fits.
+// Ends the password and sessions of someone of a lower rank, and invites them again. They keep
+// their role and their fits.
 fn reset_password(instructor: Staff<Text>, edit tx: Tx, id: Str) -> Response {
   name = error.found(access.member_name(edit tx, instructor, id))
   (code, permission) = (auth.new_token(), members.as_staff(instructor))

@@ -1,5 +1,5 @@
 import keys
-import server/scenarios { anonymous, as_user, kill, start }
+import server/scenarios { anonymous, as_user, kill, start, wait }
 import ./helpers { enroll, id_of, test_keys, try_login, with_server }
 
 with scenarios
@@ -46,7 +46,7 @@ test "a new password ends the old one and its sessions" {
   })
 }
 
-test "an instructor resets a student's password, but not another instructor's" {
+test "an instructor resets a student's password, but not the first instructor's" {
   with_server(() => {
     prof = helpers.log_in("prof")
     (ann, assistant) = (enroll(prof, "ann"), enroll(prof, "assistant", "instructor"))
@@ -59,5 +59,19 @@ test "an instructor resets a student's password, but not another instructor's" {
     expect ann.get("/sites").status() == 401 and try_login("ann", "ann's password").status() == 401
     expect helpers.join(code, "magnetite 580").status() == 204
     expect try_login("ann", "magnetite 580").text_at("id") == id
+  })
+}
+
+test "the first instructor renews another's expired invitation" {
+  with_server(() => {
+    invitation = helpers.invite(helpers.log_in("prof"), "assistant", "instructor")
+    kill()
+    wait(24h * 8)
+    start([])
+    expect helpers.join(invitation.text_at("code"), "magnetite 580").status() == 403
+
+    renewed = helpers.log_in("prof").post("/members/{invitation.text_at("id")}/reset", "")
+    expect helpers.join(renewed.text_at("code"), "magnetite 580").status() == 204
+    expect try_login("assistant", "magnetite 580").text_at("role") == "instructor"
   })
 }
