@@ -1,0 +1,180 @@
+#!/usr/bin/env python3
+"""Runs a large class through the built program: a rush before a lock, and then full quotas."""
+import csv
+import io
+import json
+import math
+import os
+import random
+import subprocess
+import time
+import urllib.error
+import urllib.parse
+import urllib.request
+from concurrent.futures import ThreadPoolExecutor
+
+STUDENTS = int(os.environ.get("STUDENTS", 30))
+SPECIMENS = [f"core {n}" for n in range(200)]
+MAX_FITS = 2000
+LIMIT = 50
+
+
+def call(token, method, path, body=None, expect=(200, 201, 204)):
+    headers = {"content-type": "application/json"}
+    if token:
+        headers["authorization"] = f"Bearer {token}"
+    data = None if body is None else json.dumps(body).encode()
+    request = urllib.request.Request(os.environ["URL"] + path, data, headers, method=method)
+    try:
+        reply = urllib.request.urlopen(request, timeout=150)
+    except urllib.error.HTTPError as refusal:
+        reply = refusal
+    text = reply.read().decode("utf-8-sig")
+    assert reply.status in expect, (method, path, reply.status, text)
+    if ".csv" in path:
+        return list(csv.DictReader(io.StringIO(text)))
+    return json.loads(text) if text else None
+
+
+def timed(token, path):
+    start = time.monotonic()
+    result = call(token, "GET", path)
+    print(f"{time.monotonic() - start:6.2f} s  GET {path}")
+    return result
+
+
+def log_in(name):
+    return call(None, "POST", "/login", {"name": name, "password": f"{name} likes basalt"})
+
+
+def enroll(prof, name):
+    code = call(prof, "POST", "/members", {"name": name, "role": "student"})["code"]
+    call(None, "POST", "/join", {"code": code, "password": f"{name} likes basalt"})
+    return log_in(name)
+
+
+def add_site(prof, name):
+    site = {"name": name, "max_deviation": LIMIT, "specimens": SPECIMENS}
+    return call(prof, "POST", "/sites", site)["id"]
+
+
+def random_fit(rng):
+    """A line near (0, 0), or a plane that passes near there."""
+    fit = {"specimen": rng.choice(SPECIMENS[:12]), "deviation": rng.randrange(70)}
+    if rng.random() < 0.6:
+        kind, declination, inclination = "line", rng.randint(-150, 150), rng.randint(-150, 150)
+    else:
+        kind, declination, inclination = "plane", rng.randint(800, 1000), rng.randint(-900, 900)
+    return fit | {"kind": kind, "declination": declination, "inclination": inclination}
+
+
+def vector(fit):
+    d, i = math.radians(fit["declination"] / 10), math.radians(fit["inclination"] / 10)
+    return [math.cos(i) * math.cos(d), math.cos(i) * math.sin(d), math.sin(i)]
+
+
+def check_mean(reported, submitted):
+    """Works the mean out again as McFadden and McElhinny do, moving one point at a time."""
+    in_order = sorted(submitted, key=lambda fit: fit["id"])
+    latest = {(fit["student"], fit["specimen"]): fit for fit in in_order}
+    usable = [fit for fit in in_order if fit in latest.values() and fit["deviation"] <= LIMIT]
+    fits = list({fit["specimen"]: fit for fit in usable}.values())
+    assert sorted(reported["fit_ids"]) == sorted(fit["id"] for fit in fits), reported
+    lines = [vector(fit) for fit in fits if fit["kind"] == "line"]
+    poles = [vector(fit) for fit in fits if fit["kind"] == "plane"]
+    if not lines or len(fits) < 3:
+        assert reported["cone"] is None, reported
+        return
+
+    points = [[0, 0, 0] for _ in poles]
+    for _ in range(200):
+        for at, pole in enumerate(poles):
+            others = [sum(axis) for axis in zip(*lines, *points[:at], *points[at + 1:])]
+            along = sum(a * b for a, b in zip(others, pole))
+            point = [a - along * b for a, b in zip(others, pole)]
+            points[at] = [a / math.hypot(*point) for a in point]
+    x, y, z = (sum(axis) for axis in zip(*lines, *points))
+    r, m, n = math.hypot(x, y, z), len(lines), len(poles)
+    k = (2 * m + n - 2) / (2 * (m + n - r))
+    freedom = m + n / 2 - 1
+    cone = math.acos(1 - freedom / (k * r) * (20 ** (1 / freedom) - 1))
+    tenths = [round(math.degrees(a) * 10) for a in (math.atan2(y, x), math.asin(z / r), cone)]
+    expected = [tenths[0] % 3600, tenths[1], tenths[2], round(k, 1)]
+    names = ["declination", "inclination", "cone", "precision"]
+    assert [reported[name] for name in names] == expected, (reported, expected)
+
+
+def rush(prof, students):
+    """Everyone submits at once, and goes on until the site is locked."""
+    site = add_site(prof, "Rush")
+    saved = []
+
+    def work(student):
+        rng = random.Random(student["name"])
+        for count in range(MAX_FITS):
+            fit = random_fit(rng)
+            reply = call(student["token"], "POST", f"/sites/{site}/fits", fit, expect=(201, 409))
+            if "id" not in reply:
+                assert reply["code"] == "site_locked", reply
+                return
+            saved.append(fit | {"id": reply["id"], "student": student["id"]})
+            if student is students[0] and count == 20:
+                call(prof, "POST", f"/sites/{site}/lock")
+                at_lock.extend(call(prof, "GET", "/fits.csv"))
+
+    at_lock, start = [], time.monotonic()
+    with ThreadPoolExecutor(len(students)) as pool:
+        list(pool.map(work, students))
+    print(f"{time.monotonic() - start:6.2f} s  {len(saved)} fits from {len(students)} at once")
+
+    assert [int(row["id"]) for row in at_lock] == sorted(fit["id"] for fit in saved)
+    check_mean(call(prof, "GET", f"/sites/{site}/mean"), saved)
+    for student in students:
+        mean = call(student["token"], "GET", f"/sites/{site}/means/{student['id']}")
+        check_mean(mean, [fit for fit in saved if fit["student"] == student["id"]])
+
+
+def full_quotas(prof, students):
+    """Each student has as many fits as are allowed, with one line and 199 planes, which is slow."""
+    site = add_site(prof, "Full")
+    fill = f"""
+        insert into fit
+          (student_id, site_id, specimen_id, revision, kind, declination, inclination, deviation)
+        select member.id, site_id, specimen.id, revision,
+          case specimen.name when 'core 0' then 'line' else 'plane' end,
+          case specimen.name when 'core 0' then 0 else 880 + specimen.id % 41 end,
+          (specimen.id * 7 + revision) % 60, 10
+        from generate_series(1, {MAX_FITS // len(SPECIMENS)}) revision, st_member member, specimen
+        where member.role = 0 and site_id = {site} order by revision;
+        analyze fit, specimen, site"""
+    subprocess.run(["psql", "-q", os.environ["DATABASE_URL"], "-c", fill], check=True)
+
+    fit = random_fit(random.Random(0))
+    refusal = call(students[0]["token"], "POST", f"/sites/{site}/fits", fit, expect=(409,))
+    assert refusal["code"] == "too_many_fits", refusal
+    for path in (f"/sites/{site}/mean", f"/sites/{site}/means/{students[0]['id']}"):
+        mean = timed(students[0]["token"], path)
+        assert (mean["status"], mean["lines"], mean["planes"]) == ("found", 1, 199), mean
+    search = urllib.parse.urlencode({"filter": "is_latest", "sort": "-deviation,student"})
+    assert len(timed(prof, f"/fits?{search}")["items"]) == 100
+    assert len(timed(prof, f"/fits.csv?filter=site_id%3D{site}")) == STUDENTS * MAX_FITS
+    assert len(timed(prof, "/means.csv")) == 2 * (STUDENTS + 1)
+
+
+def main():
+    settings = {"INSTRUCTOR_NAME": "prof", "INSTRUCTOR_PASSWORD": "prof likes basalt"}
+    server = subprocess.Popen(
+        [os.environ["PROGRAM"]], env=os.environ | settings, stdout=subprocess.PIPE, text=True
+    )
+    try:
+        assert server.stdout.readline().startswith("ready")
+        prof = log_in("prof")["token"]
+        students = [enroll(prof, f"student{n}") for n in range(STUDENTS)]
+        rush(prof, students)
+        full_quotas(prof, students)
+    finally:
+        server.terminate()
+        server.wait()
+
+
+main()
