@@ -45,9 +45,9 @@ pub Sites is row_ids.Table {
 
 pub fn sites() -> sql.Rows<Sites> { Sites.rows().read_only() }
 
-// Keeps others from changing the site until this transaction ends.
+// Takes the site's turn, as `find_for_update` does, for a caller who may not edit it.
 pub fn hold_site(edit tx: Tx, id: Int) {
-  _ = tx.one<Int>("select id from {Sites.rows()} where id = {id} for share")
+  _ = error.found(tx.one<Int>("select id from {Sites.rows()} where id = {id} for no key update"))
 }
 
 pub fn sites_to_edit(_: Staff<Text>) -> sql.Writable<Sites, sql.Everyone> { Sites.rows() }

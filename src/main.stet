@@ -35,7 +35,9 @@ fn main() {
   http_config = http.Config { max_body: 65_536, staff_role: Int(Role.instructor) }
   http_config.validate(host)  // This comes first, since a migration can't be undone.
 
-  var opened = db.open_from_settings(db.all_serializable())
+  // Each write to a site, its specimens or its fits first locks the site's row, so they take turns.
+  // Serializable transactions would keep conflicting when a class submits at once.
+  var opened = db.open_from_settings(db.all_read_committed())
   opened.migrate<database.Migrations>()
   with Db = opened { accounts.add_first_instructor() }
 

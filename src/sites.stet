@@ -47,8 +47,8 @@ fn Site.check_open(self) {
   }
 }
 
-// Fails unless the site is open. An instructor's lock then waits for this transaction, so nothing
-// is saved after a lock has been answered. Serializable transactions alone would allow that.
+// Fails unless the site is open. Other writes to it then wait for this transaction, so fits are
+// saved in the order of their ids, and none is saved after an instructor's lock has been answered.
 pub fn hold_open(edit tx: Tx, id: Int) {
   access.hold_site(edit tx, id)
   find(edit tx, id).check_open()
