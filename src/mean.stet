@@ -42,8 +42,13 @@ pub fn of(submitted: [Fit], limit: Deviation) -> Mean {
   claim result.fit_ids == entered.map(fit => fit.id)
   claim result.lines == entered.count(fit => fit.kind == :line)
   claim result.planes == entered.count(fit => fit.kind == :plane)
+  claim (result.status == :no_lines) == not entered.any(fit => fit.kind == :line)
   claim (result.cone is not none)
     == (result.status == :found and entered.size >= 3 and entered.any(fit => fit.kind == :line))
+
+  // Nobody is shown a confidence that rests on too little.
+  claim if result.cone is not none { result.fit_ids.size >= 3 and result.lines >= 1 }
+
   claim (result.declination is not none) == (result.status == :found)
   claim (result.inclination is not none) == (result.status == :found)
 
