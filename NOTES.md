@@ -21,3 +21,21 @@
 5. A confidence cone is reported only for three fits or more, at least one of them a line.
 6. Once a site is locked, nothing that its means depend on changes.
 7. Nobody else can submit a fit as me, and no other student can list my fits or read my mean.
+
+## Other rules
+- A portal serves one class, and any of its instructors may edit or lock any site.
+- Whoever holds an invitation's code can use it, so an instructor who invites or resets a student
+  could sign in as them. That's the one exception to rule 7, and the student would find their code
+  used or their password gone.
+- Only the instructor whom the settings name can reset another instructor.
+- A fit has to name one of its site's specimens, spelled exactly. Sites and specimens can't be
+  renamed or removed, and their names have 1 to 100 characters, with no space at either end.
+- A fit can be revised but not withdrawn, and every revision is kept. One that's over the limit is
+  saved, and enters the means if the limit is raised.
+- Any whole declination is accepted and normalized. An inclination outside -900 to 900, or a
+  deviation or a limit outside 0 to 900, is refused.
+- A site has at most 200 specimens, and a student at most 2,000 fits at a site, counting revisions.
+- Lines are used as they're submitted, so reversed ones aren't flipped. A plane has no sector limits.
+- A mean is never more than 90 degrees from the mean of its lines. A vertical one has declination 0.
+- The precision is rounded to one place. It's null for one fit, and for fits that agree exactly.
+- A cone is at most 1800, which is the whole sphere.

@@ -1,3 +1,86 @@
 # Site Mean Interpretation Portal
 
-An HTTP service on Postgres, for a paleomagnetism course. SPEC.md says what it's to do.
+An HTTP service on Postgres for a paleomagnetism course. Students submit a line or a great circle for
+each specimen, and revise it until an instructor locks the site. The portal combines the fits into
+site means, by McFadden and McElhinny's (1988) method. Instructors search the submissions and
+download tables for grading.
+
+**Every angle is a whole number of tenths of a degree,** in requests, replies and downloads.
+
+## Running it
+Build it with `stet build`. Then start it on Postgres 14 or later, with the first instructor's login:
+
+    export INSTRUCTOR_NAME=prof INSTRUCTOR_PASSWORD='choose a long one'
+    DATABASE_URL=postgres://user:password@localhost/portal tmp/main
+
+To try it on a development database, run `kit/bin/with-database tmp/main` in place of the second
+line. It listens on 127.0.0.1:8080, unless you set HOST or PORT.
+
+    field() { python3 -c "import json, sys; print(json.load(sys.stdin)['$1'])"; }
+    as() { curl -s -H "Authorization: Bearer $1" "127.0.0.1:8080$2" "${@:3}"; }
+
+    PROF=$(curl -s 127.0.0.1:8080/login --json '{"name":"prof","password":"choose a long one"}' | field token)
+    as $PROF /sites --json '{"name":"Flow 1","max_deviation":50,"specimens":["a","b","c"]}'
+    CODE=$(as $PROF /members --json '{"name":"ann","role":"student"}' | field code)
+
+    curl -s 127.0.0.1:8080/join --json '{"code":"'$CODE'","password":"magnetite 580"}'
+    ANN=$(curl -s 127.0.0.1:8080/login --json '{"name":"ann","password":"magnetite 580"}' | field token)
+    as $ANN /sites/1/fits --json '{"specimen":"a","kind":"line","declination":1850,"inclination":-400,"deviation":21}'
+    as $ANN /sites/1/fits --json '{"specimen":"b","kind":"plane","declination":900,"inclination":50,"deviation":44}'
+    as $ANN /sites/1/fits --json '{"specimen":"c","kind":"plane","declination":2300,"inclination":400,"deviation":38}'
+    as $ANN /sites/1/mean
+    # {"status":"found","lines":1,"planes":2,"declination":1808,"inclination":-391,"precision":248.3,"cone":130,"fit_ids":[1,2,3]}
+
+    as $PROF /sites/1/lock -X POST
+    as $PROF /fits -G --data-urlencode 'filter=kind = "plane" and deviation > 40' -d sort=-deviation
+    as $PROF /means.csv
+
+## Routes
+| Route | Who | What it does |
+|-|-|-|
+| `POST /members` | Instructors | Invites a `name` in a `role`, student or instructor. Hand them the reply's `code`, which works once, within a week |
+| `POST /join` | Anyone | Sets a `password`, given a `code` |
+| `POST /login` | Anyone | Gives a bearer `token` and the member's `id`, for a `name` and `password` |
+| `POST /logout`, `PUT /password` | Members | Ends the session, or replaces `old_password` with `password` |
+| `GET /members` | Instructors | Lists the members |
+| `POST /members/:id/reset` | Instructors | Ends a password and its sessions, and gives a new `code` |
+| `POST /sites` | Instructors | Adds a site, with its `name`, `max_deviation` and `specimens` |
+| `POST /sites/:id/specimens`, `PUT /sites/:id/limit` | Instructors | Adds `specimens`, or sets `max_deviation` |
+| `POST /sites/:id/lock` | Instructors | Locks the site for good |
+| `GET /sites`, `GET /sites/:id` | Members | Lists the sites, or shows one with its specimens |
+| `POST /sites/:id/fits` | Students | Submits or revises a fit. For a plane, the direction is its pole. Send an `idempotency-key` header to retry safely |
+| `GET /sites/:id/mean` | Members | The class's mean |
+| `GET /sites/:id/means/:student_id` | That student, instructors | The mean of one student's fits |
+| `GET /fits?filter=&sort=` | Members | Searches submissions. A student finds only their own |
+| `GET /fits.csv?filter=&sort=` | Instructors | Downloads all that a search finds |
+| `GET /means.csv?site_id=` | Instructors | Downloads each student's mean, and the class's with no student's name, for one site or all |
+
+`GET /sites` and `GET /fits` give up to 100 `items`. For more, send the reply's `next` as `after`.
+
+A filter has comparisons, `contains`, `starts_with`, `in (…)`, `and`, `or` and `not`, as in
+`is_latest and not is_over_limit and site = "Flow 1"`. It and `sort` can use id, student_id, student,
+site_id, site, specimen, revision, kind, declination, inclination, deviation, is_latest,
+is_over_limit and submitted_at.
+
+In a mean, `precision` is Fisher's k, and `cone` is α95. It has a direction only if its `status` is
+`found`. The others are `no_lines`, `undetermined` (the lines cancel out, or their mean is exactly a
+plane's pole) and `unsettled` (the points still moved after 100,000 rounds).
+
+## What's proved and what's tested
+**Proved,** for any list of fits in any order:
+- No specimen counts twice in a mean.
+- Each fit in a mean is its student's latest for that specimen, and is within the site's limit.
+  Every such fit is used, unless a classmate's newer one for the specimen is.
+- A mean has a cone exactly when it has a direction and three fits or more, one of them a line.
+- Normalizing a declination always succeeds, and keeps its bearing.
+
+Those are about the fits that a mean lists and counts. Loading a site's fits and its limit, working
+out the numbers from the chosen fits, and writing them into a reply or a table are only tested.
+
+**Checked at run time.** An angle's range is checked as it's read and as a mean is rounded. The
+database refuses an angle that's out of range, any change to a saved fit or a locked site, and a
+new fit at a locked site.
+
+**Only tested.** The arithmetic of the mean, k and α95 is compared with a second implementation
+of the paper's formulas, in test/course.py, and not with published data. Who may see and change what,
+search, downloads, retries, and fits that race a lock are tested on the running server.
