@@ -23,7 +23,9 @@ pub fn add_routes(edit router: http.Router<Text>) {
 
 const max_specimens = 200
 
-pub type Name = Text where 1 <= it.char_count() <= 100 and it == it.trim()
+pub type Name = Text
+  where 1 <= it.char_count() <= 100 and it == it.trim(),
+    "must have 1 to 100 characters, with no space at either end"
 
 pub data Site { id: Id<Sites>, name: Text, max_deviation: Deviation, locked_at: Moment? }
 pub Site is Json { writes_null = true }

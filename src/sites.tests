@@ -37,6 +37,7 @@ test "names are unique, and a bad site isn't saved" {
     expect prof.post("/sites", `{"name":"B","max_deviation":50,"specimens":["a","a"]}`).status()
       == 409
     expect prof.post("/sites", `{"name":"B","max_deviation":50,"specimens":["a "]}`).status() == 400
+    expect prof.post("/sites", `{"name":"","max_deviation":50}`).contains("1 to 100 characters")
     expect prof.post("/sites", `{"name":"B","max_deviation":-1}`).status() == 400
     expect prof.get("/sites").int_at("items.size") == 1
   })
