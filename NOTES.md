@@ -28,6 +28,8 @@
   could sign in as them. That's the one exception to rule 7, and the student would find their code
   used or their password gone.
 - Only the instructor whom the settings name can reset another instructor.
+- Inviting someone who has no password, as after a reset, gives them the new invitation's role. A
+  student who becomes an instructor keeps their fits, and their row in those sites' tables of means.
 - A fit has to name one of its site's specimens, spelled exactly. Sites and specimens can't be
   renamed or removed, and their names have 1 to 100 characters, with no space at either end.
 - A fit can be revised but not withdrawn, and every revision is kept. One that's over the limit is

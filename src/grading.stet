@@ -67,11 +67,10 @@ fn MeanRow.of(site: Site, student: Text?, fits: [Fit]) -> MeanRow {
 
 data WantedSites is http.Query { site_id: Int? = none }
 
-// Every student has a row at every site, so that missing work shows.
+// Every student has a row at every site, so that missing work shows. One who has since been invited
+// again as an instructor keeps a row wherever they have fits.
 fn download_means(instructor: Staff<Text>, request: Request, wanted: WantedSites) -> Response {
-  students = members_sql.list().items
-    .filter(member => Role.of_rank(member.role) == :student)
-    .sorted_by(member => member.name[..])
+  members = members_sql.list().items.sorted_by(member => member.name[..])
   site_ids: List<Int> = if wanted.site_id is some(id) {
     [id]
   } else {
@@ -91,6 +90,8 @@ fn download_means(instructor: Staff<Text>, request: Request, wanted: WantedSites
 
     rows = request.compute(() => {
       by_student = fits.group_by(fit => fit.student_id)
+      students =
+        members.filter(member => Role.of_rank(member.role) == :student or by_student.has(member.id))
       [MeanRow.of(site, none, fits)] + students.map(student => {
         MeanRow.of(site, student.name, by_student.get(student.id) else [])
       })

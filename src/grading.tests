@@ -1,6 +1,6 @@
 import keys
 import server/scenarios { Reply }
-import ./helpers { add_site, enroll, log_in, send_fit, test_keys, with_server }
+import ./helpers { add_site, enroll, id_of, invite, log_in, send_fit, test_keys, with_server }
 
 with scenarios
 with Keys, keys.KeyChecks = test_keys()
@@ -37,6 +37,24 @@ test "the table of means has the class and every student, at every site" {
     expect table_in(prof.get("/means.csv?site_id={flow}")).size == 4
     expect prof.get("/means.csv?site_id=99").status() == 404
     expect ann.get("/means.csv").status() == 403
+  })
+}
+
+test "a student who becomes an instructor keeps their row wherever they have fits" {
+  with_server(() => {
+    prof = log_in("prof")
+    (ann, site) = (enroll(prof, "ann"), add_site(prof, "Flow 1"))
+    _ = add_site(prof, "Dike")
+    _ = send_fit(ann, site, "a", 100, 400)
+    _ = prof.post("/sites/{site}/lock", "")
+
+    _ = prof.post("/members/{id_of("ann")}/reset", "")
+    expect invite(prof, "ann", "instructor").text_at("role") == "instructor"
+    expect table_in(prof.get("/means.csv"))[1..] == [
+      "Dike|false||no_lines|0|0||||",
+      "Flow 1|true||found|1|0|100|400||",
+      "Flow 1|true|ann|found|1|0|100|400||",
+    ]
   })
 }
 
