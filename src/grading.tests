@@ -1,15 +1,11 @@
 import keys
-import server/scenarios { Reply }
-import ./helpers { add_site, enroll, id_of, invite, log_in, send_fit, test_keys, with_server }
+import server/scenarios
+import ./helpers {
+  add_site, enroll, id_of, invite, log_in, send_fit, table_in, test_keys, with_server,
+}
 
 with scenarios
 with Keys, keys.KeyChecks = test_keys()
-
-// Returns each row's cells, joined by bars.
-fn table_in(reply: Reply) -> List<Text> {
-  expect reply.header("content-type") == sheets.content_type
-  csv.rows(reply.body.trim_prefix("\u{feff}"), ',').map(cells => cells.join("|"))
-}
 
 test "the table of means has the class and every student, at every site" {
   with_server(() => {

@@ -1,9 +1,11 @@
 // Helpers for tests that run the real server beside an empty database, on a simulated network and
 // clock.
+import csv
 import json
 import keys { FakeKeys }
 import server/db { Schema }
 import server/scenarios { Reply, TestClient, anonymous, as_user }
+import server/sheets
 import server/test_db
 import ./database
 import ./main
@@ -62,4 +64,18 @@ pub fn send_fit(
     .put("inclination", inclination)
     .put("deviation", deviation)
   student.post("/sites/{site}/fits", body.finish())
+}
+
+pub fn ids_in(reply: Reply) -> List<Int> {
+  List.filled_by(reply.int_at("items.size"), at => reply.int_at("items.{at}.id"))
+}
+
+pub fn search(client: TestClient, filter: Str, sort: Str = "") -> Reply {
+  client.get("/fits?filter={filter.percent_encode()}&sort={sort}")
+}
+
+// Returns each row's cells, joined by bars.
+pub fn table_in(reply: Reply) -> List<Text> {
+  expect reply.header("content-type") == sheets.content_type
+  csv.rows(reply.body.trim_prefix("\u{feff}"), ',').map(cells => cells.join("|"))
 }

@@ -1,17 +1,9 @@
 import keys
-import server/scenarios { Reply, TestClient }
-import ./helpers { add_site, enroll, log_in, send_fit, test_keys, with_server }
+import server/scenarios { TestClient }
+import ./helpers { add_site, enroll, ids_in, log_in, search, send_fit, test_keys, with_server }
 
 with scenarios
 with Keys, keys.KeyChecks = test_keys()
-
-fn ids_in(reply: Reply) -> List<Int> {
-  List.filled_by(reply.int_at("items.size"), at => reply.int_at("items.{at}.id"))
-}
-
-fn search(client: TestClient, filter: Str, sort: Str = "") -> Reply {
-  client.get("/fits?filter={filter.percent_encode()}&sort={sort}")
-}
 
 // Submits the fits 1 to 5, and returns the instructor and Bo.
 fn set_up_class() -> (TestClient, TestClient) {
