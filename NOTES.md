@@ -21,6 +21,8 @@
 5. A confidence cone is reported only for three fits or more, at least one of them a line.
 6. Once a site is locked, nothing that its means depend on changes.
 7. Nobody else can submit a fit as me, and no other student can list my fits or read my mean.
+8. The search `is_latest and not is_over_limit` finds exactly the fits in a student's mean, and the
+   table of means agrees with the routes.
 
 ## Other rules
 - A portal serves one class, and any of its instructors may edit or lock any site.

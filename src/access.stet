@@ -124,7 +124,8 @@ pub data Submission is Csv, Json, Row {
   submitted_at: Moment,
 }
 
-// `fits` has to have all of a student's revisions, or none.
+// `fits` has to have all of a student's revisions, or none. `is_latest` and `is_over_limit` have to
+// mean what they do in selection.stet, which model.tests checks.
 pub fn submissions(fits: sql.Rows<Fits>) -> sql.Rows<Submission> {
   """
     select fit.id, fit.student_id, member.name as student, fit.site_id, site.name as site,
@@ -133,7 +134,7 @@ pub fn submissions(fits: sql.Rows<Fits>) -> sql.Rows<Submission> {
       not exists (
         select from {fits} later
         where later.site_id = fit.site_id and later.student_id = fit.student_id
-          and later.specimen_id = fit.specimen_id and later.revision > fit.revision
+          and later.specimen_id = fit.specimen_id and later.id > fit.id
       ) as is_latest
     from {fits} fit
     join {sites()} site on site.id = fit.site_id

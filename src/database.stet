@@ -67,5 +67,8 @@ pub Migrations is db.Schema {
       "fit",
       "exists (select from site where site.id = new.site_id and site.locked_at is null)",
     ),
+
+    // This is how a search finds whether a fit has been replaced.
+    db.step("index_fit_series", "create index on fit (site_id, student_id, specimen_id, id)"),
   ]
 }

@@ -1,6 +1,10 @@
 import keys
+import server/db
 import server/scenarios { TestClient }
-import ./helpers { add_site, enroll, ids_in, log_in, search, send_fit, test_keys, with_server }
+import server/test_db
+import ./helpers {
+  add_site, enroll, id_of, ids_in, log_in, search, send_fit, test_keys, with_server,
+}
 
 with scenarios
 with Keys, keys.KeyChecks = test_keys()
@@ -41,6 +45,24 @@ test "a student's search finds only their own fits" {
     (_, bo) = set_up_class()
     expect ids_in(bo.get("/fits")) == [3, 4]
     expect ids_in(search(bo, `student = "ann" or id = 1`)).is_empty()
+  })
+}
+
+test "a search and a mean take the same fit as the latest, however revisions are numbered" {
+  with_server(() => {
+    (_, bo) = set_up_class()
+    with db.Pool = db.new_pool(), db.Db = test_db.of_scene() {
+      for revision in [3, 2] {
+        _ = db.execute("""
+          insert into fit
+            (student_id, site_id, specimen_id, revision, kind, declination, inclination, deviation)
+          select student_id, site_id, specimen_id, {revision}, kind, 0, 0, 0 from fit where id = 4
+          """)
+      }
+    }
+
+    expect ids_in(search(bo, "is_latest and not is_over_limit")) == [7]
+    expect bo.get("/sites/1/means/{id_of("bo")}").json_at("fit_ids") == "[7]"
   })
 }
 
