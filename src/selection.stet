@@ -50,6 +50,36 @@ pub fn select(fits: [Fit], limit: Deviation) -> List<Fit> {
   newest_by_specimen(usable).values()
 }
 
+// What an instructor grades by: of one student's fits, those that enter are exactly the latest that
+// aren't over the limit.
+pub proof fn own_mean_has_each_usable_fit(fits: [Fit], student_id: Text, limit: Deviation) {
+  require every fit in fits { fit.student_id == student_id }
+  require has_unique_ids(fits)
+
+  claim every fit in fits {
+    select(fits, limit).has(fit) == (is_latest(fit, fits) and fit.deviation <= limit)
+  }
+}
+
+// The class's mean has no fit that its own student's mean leaves out.
+pub proof fn class_mean_draws_on_own_means(fits: [Fit], student_id: Text, limit: Deviation) {
+  require has_unique_ids(fits)
+
+  spec own = fits.filter(fit => fit.student_id == student_id)
+  claim every used in select(fits, limit) {
+    if used.student_id == student_id { select(own, limit).has(used) }
+  }
+}
+
+// The table's primary key sees to this.
+pub spec fn has_unique_ids(fits: [Fit]) -> Bool {
+  every fit in fits {
+    every other in fits {
+      if fit.id == other.id { fit == other }
+    }
+  }
+}
+
 fn latest_fits(fits: [Fit]) -> List<Fit> {
   claim every fit in result { fits.has(fit) and is_latest(fit, fits) }
   claim every fit in fits {
