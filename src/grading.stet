@@ -48,6 +48,12 @@ data MeanRow is Csv {
 }
 
 fn MeanRow.of(site: Site, student: Text?, fits: [Fit]) -> MeanRow {
+  // A row says what a route would, given the same fits.
+  spec reply = mean.of(fits, site.max_deviation)
+  claim (result.status, result.lines, result.planes) == (reply.status, reply.lines, reply.planes)
+  claim (result.declination, result.inclination) == (reply.declination, reply.inclination)
+  claim identical(result.precision, reply.precision) and result.cone == reply.cone
+
   Mean { status, lines, planes, declination, inclination, precision, cone, fit_ids: _ } =
     mean.of(fits, site.max_deviation)
   (name, is_locked) = (site.name, site.locked_at is not none)

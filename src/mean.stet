@@ -52,6 +52,14 @@ pub fn of(submitted: [Fit], limit: Deviation) -> Mean {
   claim (result.declination is not none) == (result.status == :found)
   claim (result.inclination is not none) == (result.status == :found)
 
+  // The status and the numbers come from the fits that entered, and from no others.
+  spec line_vectors =
+    entered.filter(fit => fit.kind == :line).map(fit => fit.direction.unit_vector())
+  spec pole_vectors =
+    entered.filter(fit => fit.kind == :plane).map(fit => fit.direction.unit_vector())
+  claim if result.lines >= 1 { result.reports(line_vectors, pole_vectors) }
+  claim if result.status != :found { result.precision is none }
+
   fits = selection.select(submitted, limit)
   (lines, poles) = (vectors_of(fits, :line), vectors_of(fits, :plane))
   counted = Mean {
@@ -86,6 +94,21 @@ pub fn of(submitted: [Fit], limit: Deviation) -> Mean {
   }
 }
 
+// Whether this has the status and the numbers that these lines and planes' poles give.
+spec fn Mean.reports(self, lines: [Vector], poles: [Vector]) -> Bool {
+  points = settle(sum(lines), poles) catch e {
+    return @status == if e is :too_slow { :unsettled } else { :undetermined }
+  }
+
+  direction = Direction.of(sum(lines + points))
+  scatter = Scatter.of(lines + points, planes: poles.size)
+  @status == :found
+    and @declination == some(direction.declination)
+    and @inclination == some(direction.inclination)
+    and identical(@precision, scatter.precision().map(k => k.round_to(1)))
+    and (@cone is none or @cone == some(scatter.cone()))
+}
+
 fn vectors_of(fits: [Fit], kind: Kind) -> List<Vector> {
   fits.filter(fit => fit.kind == kind).map(fit => fit.direction.unit_vector())
 }
@@ -97,6 +120,9 @@ fn sum(vectors: [Vector]) -> Vector {
 }
 
 fn unit(vector: Vector) -> Vector? {
+  // Only rounding error is taken to point nowhere.
+  claim if 1e-9 <= vector.length() <= 1e9 { result is not none }
+
   if vector.length() < negligible { none } else { vector.normalize() }
 }
 
@@ -105,17 +131,70 @@ fn nearest_on_circle(pole: Vector, target: Vector) -> Vector? {
   unit(target - pole.scale(target.dot(pole)))
 }
 
+fn points_nearest(poles: [Vector], mean: Vector) -> List<Vector> {
+  // A plane with no nearest point sits this round out, since the others may yet move the mean.
+  poles.filter_map(pole => nearest_on_circle(pole, mean))
+}
+
+// The mean of the lines and of the planes' points that are nearest to `mean`.
+fn pull(line_sum: Vector, poles: [Vector], mean: Vector) -> Vector? {
+  unit(line_sum + sum(points_nearest(poles, mean)))
+}
+
+// The evolving mean after some rounds, or none if the vectors have canceled out.
+spec fn evolved(line_sum: Vector, poles: [Vector], rounds: Int) -> Vector? {
+  if rounds <= 0 { return unit(line_sum) }
+  next = try pull(line_sum, poles, try evolved(line_sum, poles, rounds - 1))
+  if next.dot(line_sum) < 0.0 { -next } else { next }
+}
+
+spec fn is_still(line_sum: Vector, poles: [Vector], mean: Vector) -> Bool {
+  pull(line_sum, poles, mean) is some(next) and (next - mean).length() < stillness
+}
+
+spec fn is_dead_end(line_sum: Vector, poles: [Vector], mean: Vector) -> Bool {
+  pull(line_sum, poles, mean) is none
+    or (is_still(line_sum, poles, mean) and points_nearest(poles, mean).size < poles.size)
+}
+
 type NoMean = no_direction | too_slow
 
 // Returns the point that each plane contributes. All the points move at once, so the order of the
 // fits doesn't matter.
 fn settle(line_sum: Vector, poles: [Vector], rounds: Int = max_rounds) -> List<Vector> {
+  // Each plane has a point, which is its nearest to the evolving mean once that has stopped.
+  claim if succeeds {
+    result.size == poles.size and any round in 0..rounds {
+      evolved(line_sum, poles, round) is some(mean)
+        and is_still(line_sum, poles, mean)
+        and identical(result, points_nearest(poles, mean))
+    }
+  }
+
+  // There's no direction only if the vectors cancel out, or the mean stops on a plane's pole.
+  claim if fails :no_direction {
+    unit(line_sum) is none or any round in 0..rounds {
+      evolved(line_sum, poles, round) is some(mean) and is_dead_end(line_sum, poles, mean)
+    }
+  }
+
+  // It gives up only if the mean moved in every round.
+  claim if fails :too_slow {
+    every round in 0..rounds {
+      evolved(line_sum, poles, round) is some(mean) and not is_still(line_sum, poles, mean)
+    }
+  }
+
   var mean = unit(line_sum) else fail NoMean.no_direction
-  for _ in 0..rounds {
-    // A plane with no nearest point sits this round out, since the others may yet move the mean.
-    points = poles.filter_map(pole => nearest_on_circle(pole, mean))
-    next = unit(line_sum + sum(points)) else fail NoMean.no_direction
+  for round in 0..rounds {
+    invariant identical(evolved(line_sum, poles, round), some(mean))
+    invariant every earlier in 0..round {
+      evolved(line_sum, poles, earlier) is some(trial) and not is_still(line_sum, poles, trial)
+    }
+
+    next = pull(line_sum, poles, mean) else fail NoMean.no_direction
     if (next - mean).length() < stillness {
+      points = points_nearest(poles, mean)
       if points.size < poles.size { fail NoMean.no_direction }
       return points
     }

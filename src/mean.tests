@@ -99,3 +99,9 @@ test "each plane's point is on its circle, and no other there is nearer the mean
 test "any fits give a precision that's a real number" (lines: List<Pair>, poles: List<Pair>) {
   if mean_of(lines, poles).precision is some(k) { expect k.is_finite() and k > 0.0 }
 }
+
+test "lines alone have a mean, unless they cancel out" (lines: List<Pair>) {
+  vectors =
+    lines.map(((declination, inclination)) => Direction { declination, inclination }.unit_vector())
+  if sum(vectors).length() > 1e-6 { expect mean_of(lines).status == :found }
+}
