@@ -77,7 +77,10 @@ Fits is tables.OfMember {
   member_column = "student_id"
 }
 
-pub fn own_fits(student: Student) -> sql.Writable<Fits> { Fits.writable(student.by.owner()) }
+// main.stet claims that every caller holds this site open.
+pub fn own_fits(student: Student, site_id: Int) -> sql.Writable<Fits> {
+  Fits.writable(student.by.owner()).restrict_to("site_id = {site_id}")
+}
 
 pub fn all_fits(instructor: Staff<Text>) -> sql.Rows<Fits> {
   Fits.whole().for_staff(instructor).read_only()
@@ -101,7 +104,7 @@ pub fn student_fits(edit tx: Tx, user: MaybeStaff<Text>, id: Str) -> sql.Rows<Fi
   visible_fits(user).where("student_id = {id}")
 }
 
-// Everyone's, whoever is asking. package.stet lets only means.stet call this.
+// Everyone's, whoever is asking. main.stet claims that only the class's mean calls this.
 pub fn class_fits(site_id: Int) -> sql.Rows<Fit> {
   Fits.whole().any_owner_read<Fit>("site_id = {site_id}")
 }

@@ -43,10 +43,10 @@ fn submit(student: Student, edit tx: Tx, id: Int, new: NewFit) -> Created<SavedF
     "select id from {access.specimens()} where site_id = {id} and name = {new.specimen}"
   ) else fail error.bad_request("the site has no such specimen", code: "unknown_specimen")
 
-  fits = access.own_fits(student)
+  fits = access.own_fits(student, id)
   earlier = row.required(tx.one<EarlierFits>("""
     select count(*) as at_site, count(*) filter (where specimen_id = {specimen_id}) as for_specimen
-    from {fits} where site_id = {id}
+    from {fits}
     """))
   if earlier.at_site >= max_fits {
     fail error.conflict("a student has at most {max_fits} fits at a site", code: "too_many_fits")

@@ -18,6 +18,12 @@ import ./means
 import ./search
 import ./sites
 
+// No route can write a fit until its transaction has the site's turn, and has seen the site open.
+claim before access.own_fits(_, site_id) inside db.change { sites.hold_open(_, site_id) returned _ }
+
+// Only the class's mean reads a classmate's fits for a student.
+claim never uses access.class_fits except [means.class_mean]
+
 fn add_routes(edit router: http.Router<Text>) {
   accounts.add_routes(edit router)
   sites.add_routes(edit router)

@@ -52,6 +52,10 @@ fn Site.check_open(self) {
 // Fails unless the site is open. Other writes to it then wait for this transaction, so fits are
 // saved in the order of their ids, and none is saved after an instructor's lock has been answered.
 pub fn hold_open(edit tx: Tx, id: Int) {
+  // The site is read after the wait for its turn, when it can no longer change.
+  claim before find(_, found_id) { access.hold_site(_, found_id) returned _ }
+  claim if succeeds { last find(_, id) returned site and site.locked_at is none }
+
   access.hold_site(edit tx, id)
   find(edit tx, id).check_open()
 }
