@@ -1,17 +1,14 @@
 #!/usr/bin/env python3
 """Runs a large class through the built program: a rush before a lock, and then full quotas."""
-import csv
-import io
-import json
 import math
 import os
 import random
 import subprocess
 import time
-import urllib.error
 import urllib.parse
-import urllib.request
 from concurrent.futures import ThreadPoolExecutor
+
+from portal import call, enroll, running
 
 STUDENTS = int(os.environ.get("STUDENTS", 30))
 SPECIMENS = [f"core {n}" for n in range(200)]
@@ -19,38 +16,11 @@ MAX_FITS = 2000
 LIMIT = 50
 
 
-def call(token, method, path, body=None, expect=(200, 201, 204)):
-    headers = {"content-type": "application/json"}
-    if token:
-        headers["authorization"] = f"Bearer {token}"
-    data = None if body is None else json.dumps(body).encode()
-    request = urllib.request.Request(os.environ["URL"] + path, data, headers, method=method)
-    try:
-        reply = urllib.request.urlopen(request, timeout=150)
-    except urllib.error.HTTPError as refusal:
-        reply = refusal
-    text = reply.read().decode("utf-8-sig")
-    assert reply.status in expect, (method, path, reply.status, text)
-    if ".csv" in path:
-        return list(csv.DictReader(io.StringIO(text)))
-    return json.loads(text) if text else None
-
-
 def timed(token, path):
     start = time.monotonic()
     result = call(token, "GET", path)
     print(f"{time.monotonic() - start:6.2f} s  GET {path}")
     return result
-
-
-def log_in(name):
-    return call(None, "POST", "/login", {"name": name, "password": f"{name} likes basalt"})
-
-
-def enroll(prof, name):
-    code = call(prof, "POST", "/members", {"name": name, "role": "student"})["code"]
-    call(None, "POST", "/join", {"code": code, "password": f"{name} likes basalt"})
-    return log_in(name)
 
 
 def add_site(prof, name):
@@ -162,19 +132,10 @@ def full_quotas(prof, students):
 
 
 def main():
-    settings = {"INSTRUCTOR_NAME": "prof", "INSTRUCTOR_PASSWORD": "prof likes basalt"}
-    server = subprocess.Popen(
-        [os.environ["PROGRAM"]], env=os.environ | settings, stdout=subprocess.PIPE, text=True
-    )
-    try:
-        assert server.stdout.readline().startswith("ready")
-        prof = log_in("prof")["token"]
+    with running() as prof:
         students = [enroll(prof, f"student{n}") for n in range(STUDENTS)]
         rush(prof, students)
         full_quotas(prof, students)
-    finally:
-        server.terminate()
-        server.wait()
 
 
 main()

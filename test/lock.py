@@ -1,0 +1,83 @@
+#!/usr/bin/env python3
+"""Queues a fit, a new limit, a new specimen and the lock on a site's row, in all 24 orders.
+
+Each request has begun before any is saved, so one that reads the site before its turn sees it open.
+"""
+import contextlib
+import itertools
+import os
+import subprocess
+import time
+from concurrent.futures import ThreadPoolExecutor
+
+from portal import call, enroll, running
+
+PSQL = ["psql", "-qAt", "-v", "ON_ERROR_STOP=1", os.environ["DATABASE_URL"]]
+LINE = {"specimen": "a", "kind": "line", "declination": 100, "inclination": 400, "deviation": 60}
+PLANE = {"specimen": "b", "kind": "plane", "declination": 900, "inclination": 0, "deviation": 10}
+
+
+@contextlib.contextmanager
+def holding(site):
+    with subprocess.Popen(PSQL, stdin=subprocess.PIPE, stdout=subprocess.PIPE, text=True) as psql:
+        print(f"begin; select id from site where id = {site} for no key update;", file=psql.stdin)
+        psql.stdin.flush()
+        assert psql.stdout.readline().strip() == str(site)
+        yield
+
+
+def wait_for_queue(length):
+    query = """select count(*) from pg_stat_activity
+        where datname = current_database() and wait_event in ('transactionid', 'tuple')"""
+    deadline = time.monotonic() + 20
+    while int(subprocess.check_output(PSQL + ["-c", query])) < length:
+        assert time.monotonic() < deadline, "a write didn't wait for the site's row"
+        time.sleep(0.005)
+
+
+def race(prof, ann, order):
+    new_site = {"name": " ".join(order), "max_deviation": 50, "specimens": ["a", "b"]}
+    site = call(prof, "POST", "/sites", new_site)["id"]
+    path = f"/sites/{site}"
+    call(ann["token"], "POST", f"{path}/fits", LINE)  # This enters if the limit is raised.
+    writes = {
+        "fit": (ann["token"], "POST", f"{path}/fits", PLANE),
+        "limit": (prof, "PUT", f"{path}/limit", {"max_deviation": 70}),
+        "specimen": (prof, "POST", f"{path}/specimens", {"specimens": ["c"]}),
+    }
+
+    def look():
+        views = (path, f"{path}/mean", f"{path}/means/{ann['id']}", f"/means.csv?site_id={site}")
+        return [call(prof, "GET", view) for view in views]
+
+    def send(name):
+        if name == "lock":
+            return call(prof, "POST", f"{path}/lock"), look()
+        return call(*writes[name], expect=(200, 201, 409))
+
+    sent = {}
+    with ThreadPoolExecutor(len(order)) as pool, holding(site):
+        for name in order:
+            sent[name] = pool.submit(send, name)
+            wait_for_queue(len(sent))
+
+    locked, at_lock = sent["lock"].result()
+    saved = {name for name in writes if sent[name].result().get("code") != "site_locked"}
+    # Postgres gives the row to the first in the queue. Once it has changed, any other may be next.
+    assert not saved if order[0] == "lock" else order[0] in saved, (order, saved)
+
+    shown, mean, own_mean, _ = at_lock
+    assert locked["max_deviation"] == shown["max_deviation"] == (70 if "limit" in saved else 50)
+    assert len(shown["specimens"]) == (3 if "specimen" in saved else 2), (order, shown)
+    assert (mean["lines"], mean["planes"]) == ("limit" in saved, "fit" in saved), (order, mean)
+    assert own_mean == mean and look() == at_lock, order
+
+
+def main():
+    with running() as prof:
+        ann = enroll(prof, "ann")
+        for order in itertools.permutations(["fit", "limit", "specimen", "lock"]):
+            race(prof, ann, order)
+
+
+main()
