@@ -41,5 +41,7 @@
 - A site has at most 200 specimens, and a student at most 2,000 fits at a site, counting revisions.
 - Lines are used as they're submitted, so reversed ones aren't flipped. A plane has no sector limits.
 - A mean is never more than 90 degrees from the mean of its lines. A vertical one has declination 0.
+- Widely scattered planes can come to rest in more than one place. The portal starts at the mean of
+  the lines and moves all the points at once, so a program that moves one at a time may differ there.
 - The precision is rounded to one place. It's null for one fit, and for fits that agree exactly.
 - A cone is at most 1800, which is the whole sphere.

@@ -1,6 +1,5 @@
 #!/usr/bin/env python3
 """Runs a large class through the built program: a rush before a lock, and then full quotas."""
-import math
 import os
 import random
 import subprocess
@@ -8,6 +7,7 @@ import time
 import urllib.parse
 from concurrent.futures import ThreadPoolExecutor
 
+import paper
 from portal import call, enroll, running
 
 STUDENTS = int(os.environ.get("STUDENTS", 30))
@@ -38,40 +38,21 @@ def random_fit(rng):
     return fit | {"kind": kind, "declination": declination, "inclination": inclination}
 
 
-def vector(fit):
-    d, i = math.radians(fit["declination"] / 10), math.radians(fit["inclination"] / 10)
-    return [math.cos(i) * math.cos(d), math.cos(i) * math.sin(d), math.sin(i)]
-
-
 def check_mean(reported, submitted):
-    """Works the mean out again as McFadden and McElhinny do, moving one point at a time."""
+    """Chooses the fits and works the mean out again."""
     in_order = sorted(submitted, key=lambda fit: fit["id"])
     latest = {(fit["student"], fit["specimen"]): fit for fit in in_order}
     usable = [fit for fit in in_order if fit in latest.values() and fit["deviation"] <= LIMIT]
     fits = list({fit["specimen"]: fit for fit in usable}.values())
     assert sorted(reported["fit_ids"]) == sorted(fit["id"] for fit in fits), reported
-    lines = [vector(fit) for fit in fits if fit["kind"] == "line"]
-    poles = [vector(fit) for fit in fits if fit["kind"] == "plane"]
+    lines = [paper.vector(fit) for fit in fits if fit["kind"] == "line"]
+    poles = [paper.vector(fit) for fit in fits if fit["kind"] == "plane"]
     if not lines or len(fits) < 3:
         assert reported["cone"] is None, reported
         return
 
-    points = [[0, 0, 0] for _ in poles]
-    for _ in range(200):
-        for at, pole in enumerate(poles):
-            others = [sum(axis) for axis in zip(*lines, *points[:at], *points[at + 1:])]
-            along = sum(a * b for a, b in zip(others, pole))
-            point = [a - along * b for a, b in zip(others, pole)]
-            points[at] = [a / math.hypot(*point) for a in point]
-    x, y, z = (sum(axis) for axis in zip(*lines, *points))
-    r, m, n = math.hypot(x, y, z), len(lines), len(poles)
-    k = (2 * m + n - 2) / (2 * (m + n - r))
-    freedom = m + n / 2 - 1
-    cone = math.acos(1 - freedom / (k * r) * (20 ** (1 / freedom) - 1))
-    tenths = [round(math.degrees(a) * 10) for a in (math.atan2(y, x), math.asin(z / r), cone)]
-    expected = [tenths[0] % 3600, tenths[1], tenths[2], round(k, 1)]
-    names = ["declination", "inclination", "cone", "precision"]
-    assert [reported[name] for name in names] == expected, (reported, expected)
+    expected = paper.numbers(lines, poles)
+    assert {field: reported[field] for field in expected} == expected, (reported, expected)
 
 
 def rush(prof, students):
