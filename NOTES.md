@@ -11,6 +11,9 @@
    the lines", and without a line they can't tell a direction from its opposite.
 4. **If a student's latest fit is over the limit, does their earlier one count?** It doesn't. They
    have withdrawn it, so the specimen is left out of their mean.
+5. **Should the cone be the paper's α95, or a true 95% cone?** It's the paper's, and with planes that's
+   too narrow. In simulated sites it held the true direction 95% of the time with lines alone, 90%
+   with four lines and four planes, and 81% with one line and twelve planes.
 
 ## Rules that must always hold
 1. No specimen counts twice in a mean.

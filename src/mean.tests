@@ -1,3 +1,5 @@
+import random
+
 type Pair = (Declination, Inclination)
 
 fn mean_of(lines: [Pair], poles: [Pair] = []) -> Mean {
@@ -104,4 +106,40 @@ test "lines alone have a mean, unless they cancel out" (lines: List<Pair>) {
   vectors =
     lines.map(((declination, inclination)) => Direction { declination, inclination }.unit_vector())
   if sum(vectors).length() > 1e-6 { expect mean_of(lines).status == :found }
+}
+
+// A measurement of `truth`, with an error that's close to Fisher's for a precision of 100.
+fn measure(edit rng: random.Rng, truth: Vector) -> Vector {
+  (truth + noise(edit rng).scale(0.1)).normalize() else panic("the error is small")
+}
+
+fn noise(edit rng: random.Rng) -> Vector {
+  Vector { x: rng.normal(), y: rng.normal(), z: rng.normal() }
+}
+
+fn pair_of(vector: Vector) -> Pair {
+  Direction { declination, inclination } = Direction.of(vector)
+  (declination, inclination)
+}
+
+// This takes no formula from the paper, so it would notice one that was misread in both programs.
+// With planes, the paper's cone is narrower than a true 95% one (NOTES.md, open question 5).
+test "k measures the scatter, and a cone of lines holds the true direction at 95 sites in 100" {
+  (line_count, plane_count, percent) = each((3, 0, 95), (8, 0, 95), (4, 4, 90), (1, 12, 81))
+  var rng = random.new(1953), hits = 0, variance = 0.0
+  for _ in 0..2000 {
+    truth = noise(edit rng).normalize() else panic("noise has a direction")
+    lines = List.filled_by(line_count, _ => pair_of(measure(edit rng, truth)))
+    poles =
+      List.filled_by(plane_count, _ => pair_of(measure(edit rng, truth).cross(noise(edit rng))))
+    (some(declination), some(inclination), some(k), some(cone)) =
+      mean_of(lines, poles).numbers() else panic("these fits have a mean and a cone")
+
+    nearness = Direction { declination, inclination }.unit_vector().dot(truth)
+    if nearness >= (F64(cone) / 10.0).to_radians().cos() { hits += 1 }
+    variance += 1.0 / k / 2000.0
+  }
+
+  expect (1.0 / variance - 100.0).abs() < 3.0
+  expect (hits - 20 * percent).abs() <= 30
 }
