@@ -1,0 +1,86 @@
+// Plays a class twice, with and without Ann's work, and compares all that Bo is sent, byte for
+// byte.
+import keys
+import sql
+import server/db
+import server/scenarios { Reply, TestClient }
+import server/test_db
+import server/two_worlds
+import ./helpers { add_site, enroll, id_of, log_in, search, send_fit, test_keys, with_server }
+
+with scenarios
+with Keys, keys.KeyChecks = test_keys()
+
+fn execute(statement: sql.Statement) {
+  with db.Pool = db.new_pool(), db.Db = test_db.of_scene() { _ = db.execute(statement) }
+}
+
+// Ann revises the specimen that Bo has fitted, goes over the limit, and starts a second site.
+fn submit_as_ann(ann: TestClient, flow: Int, dike: Int) -> Reply {
+  _ = send_fit(ann, flow, "a", 1210, -430)
+  _ = send_fit(ann, flow, "a", 1220, -440, kind: "plane")
+  _ = send_fit(ann, flow, "c", 1230, -450, deviation: 77)
+  _ = send_fit(ann, dike, "a", 1240, -460)
+  send_fit(ann.with_header("idempotency-key", "same"), flow, "b", 1250, -470)
+}
+
+// Each of these replies is compared between the worlds.
+fn work_as_bo(bo: TestClient, flow: Int, dike: Int) {
+  expect send_fit(bo.with_header("idempotency-key", "same"), flow, "b", 200, 400).status() == 201
+  expect send_fit(bo, flow, "c", 300, 400, deviation: 60).status() == 201
+  expect send_fit(bo, flow, "z", 300, 400).status() == 400
+  for site in [flow, dike] {
+    expect bo.get("/sites/{site}/means/{id_of("bo")}").status() == 200
+    expect bo.get("/sites/{site}/means/{id_of("ann")}").status() == 404
+  }
+
+  for filter in ["is_latest", "not is_latest", "is_over_limit", `student = "ann"`, "id <= 100"] {
+    expect search(bo, filter, "-deviation").status() == 200
+  }
+
+  first = bo.get("/fits?sort=declination&limit=2")
+  expect bo.get("/fits?sort=declination&after={first.text_at("next")}").int_at("items.size") == 1
+}
+
+// This plays the class with Ann's work and without it. Bo then tries every route in both worlds.
+test "a student can't tell what a classmate has submitted" {
+  set_time_limit(10m)
+  two_worlds.run(with_server, worlds => {
+    prof = log_in("prof")
+    (ann, bo, cy) = (enroll(prof, "ann"), enroll(prof, "bo"), enroll(prof, "cy"))
+    (flow, dike) = (add_site(prof, "Flow 1"), add_site(prof, "Dike"))
+    _ = send_fit(bo, flow, "a", 100, 400)
+
+    // A class's mean lists specimens in the order of their first usable fits, so Di settles that.
+    di = enroll(prof, "di")
+    for specimen in ["a", "b"] { _ = send_fit(di, flow, specimen, 0, 300) }
+
+    _ = worlds.secretly(ann, outsiders: [bo], () => submit_as_ann(ann, flow, dike))
+
+    // A gap in the ids may show that Ann has submitted, so make it the same in both worlds.
+    execute("select setval('fit_id_seq', 100)")
+    work_as_bo(bo, flow, dike)
+
+    // So may the class's means, until Cy's newer fits have replaced hers there.
+    for site in [flow, dike] { _ = send_fit(cy, site, "a", 0, 500) }
+  })
+}
+
+test "a classmate's fits don't count toward a student's quota" {
+  with_server(() => {
+    prof = log_in("prof")
+    (ann, bo, site) = (enroll(prof, "ann"), enroll(prof, "bo"), add_site(prof, "Flow 1"))
+    _ = send_fit(ann, site, "a", 0, 0)
+    execute("""
+      insert into fit
+        (student_id, site_id, specimen_id, revision, kind, declination, inclination, deviation)
+      select student_id, site_id, specimen_id, later, kind, 0, 0, 0
+      from fit, generate_series(2, 1999) later order by later
+      """)
+
+    expect send_fit(ann, site, "a", 0, 0).int_at("revision") == 2000
+    expect send_fit(ann, site, "b", 0, 0).text_at("code") == "too_many_fits"
+    expect send_fit(bo, site, "a", 0, 0).int_at("revision") == 1
+    expect send_fit(ann, add_site(prof, "Dike"), "a", 0, 0).int_at("revision") == 1
+  })
+}
