@@ -23,7 +23,8 @@
 4. Every declination is from 0 to 3599, and every inclination from -900 to 900.
 5. A confidence cone is reported only for three fits or more, at least one of them a line.
 6. Once a site is locked, nothing that its means depend on changes.
-7. Nobody else can submit a fit as me, and no other student can list my fits or read my mean.
+7. Nobody else can submit a fit as me, and no other student can list my fits or read my mean. Apart
+   from the class's mean and gaps in the fits' ids, my work changes nothing that they're sent.
 8. The search `is_latest and not is_over_limit` finds exactly the fits in a student's mean, and the
    table of means agrees with the routes.
 

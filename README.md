@@ -67,20 +67,43 @@ In a mean, `precision` is Fisher's k, and `cone` is α95. It has a direction onl
 plane's pole) and `unsettled` (the points still moved after 100,000 rounds).
 
 ## What's proved and what's tested
-**Proved,** for any list of fits in any order:
-- No specimen counts twice in a mean.
-- Each fit in a mean is its student's latest for that specimen, and is within the site's limit.
-  Every such fit is used, unless a classmate's newer one for the specimen is.
-- A mean has a cone exactly when it has a direction and three fits or more, one of them a line.
+**Proved of the fits that enter a mean,** for any list of fits in any order:
+- No specimen counts twice.
+- Each is its student's latest for that specimen, and is within the site's limit. Every such fit is
+  used, unless a classmate's newer one for the specimen is.
+- Given that no two fits share an id, a student's mean has exactly their latest fits that are within
+  the limit, and the class's mean has no fit that its student's own mean leaves out.
+
+**Proved of a mean:**
+- Its status and numbers are worked out from the fits that it lists, and from no others.
+- It has a direction only once the evolving mean has stopped, with a point from every plane.
+- If it has a line, it lacks a direction only if the vectors cancel out, the mean stops on a plane's
+  pole, or the mean moved in every one of its rounds.
+- It has a cone exactly when it has a direction and three fits or more, one of them a line.
+- A row of the table of means has the status and numbers of the mean of the fits that it's given.
+
+Those claims use the program's own geometry: a direction's vector, a sum, the nearest point on a
+circle, and the formulas for k and α95. So they don't show that those are right. Nor do they cover
+loading a site's fits and its limit, a search's SQL, or writing JSON and CSV.
+
+**Proved of the routes:**
+- A route can write a fit only after its transaction has asked for the lock on that site's row, and
+  then read the site as open. That the SQL takes the lock, and keeps to that site, is only tested.
 - Normalizing a declination always succeeds, and keeps its bearing.
 
-Those are about the fits that a mean lists and counts. Loading a site's fits and its limit, working
-out the numbers from the chosen fits, and writing them into a reply or a table are only tested.
+The compiler also checks that only the route for the class's mean calls `access.class_fits`, which is
+what reads classmates' fits for a student.
 
 **Checked at run time.** An angle's range is checked as it's read and as a mean is rounded. The
 database refuses an angle that's out of range, any change to a saved fit or a locked site, and a
 new fit at a locked site.
 
-**Only tested.** The arithmetic of the mean, k and α95 is compared with a second implementation
-of the paper's formulas, in test/course.py, and not with published data. Who may see and change what,
-search, downloads, retries, and fits that race a lock are tested on the running server.
+**Only tested:**
+
+| What | How | Where |
+|-|-|-|
+| The mean, k and α95 | Against a second implementation of the paper's steps, on steep, reversed, scattered and plane-heavy sites, and against simulated sites whose true direction is known. Not against published data | test/sites.py, test/course.py, src/mean.tests |
+| `is_latest and not is_over_limit` finds the fits in a student's mean, and the tables agree with the routes | Against a plain model of a class, after each of many fits, limits and locks | src/model.tests |
+| A locked site's means don't change | A fit, a new limit and a new specimen race the lock in simulations, and queue with it in all 24 orders on Postgres. 30 clients also rush a lock | src/lock.tests, src/fits.tests, test/lock.py, test/course.py |
+| A student's replies don't depend on a classmate's work, but for the class's mean and fit ids | One class is played with and without that work, and the replies are compared byte for byte. How long they take isn't compared | src/privacy.tests |
+| Who may see and change what, accounts, search and retries | On the running server | The other .tests files |
