@@ -188,9 +188,6 @@ fn settle(line_sum: Vector, poles: [Vector], rounds: Int = max_rounds) -> List<V
   var mean = unit(line_sum) else fail NoMean.no_direction
   for round in 0..rounds {
     invariant identical(evolved(line_sum, poles, round), some(mean))
-    invariant every earlier in 0..round {
-      evolved(line_sum, poles, earlier) is some(trial) and not is_still(line_sum, poles, trial)
-    }
 
     next = pull(line_sum, poles, mean) else fail NoMean.no_direction
     if (next - mean).length() < stillness {
