@@ -62,7 +62,7 @@ A filter has comparisons, `contains`, `starts_with`, `in (…)`, `and`, `or` and
 site_id, site, specimen, revision, kind, declination, inclination, deviation, is_latest,
 is_over_limit and submitted_at.
 
-In a mean, `precision` is Fisher's k, and `cone` is α95. It has a direction only if its `status` is
+In a mean, `precision` is Fisher's k, and `cone` is the paper's α95. It has a direction only if its `status` is
 `found`. The others are `no_lines`, `undetermined` (the lines cancel out, or their mean is exactly a
 plane's pole) and `unsettled` (the points still moved after 100,000 rounds).
 
@@ -82,9 +82,10 @@ plane's pole) and `unsettled` (the points still moved after 100,000 rounds).
 - It has a cone exactly when it has a direction and three fits or more, one of them a line.
 - A row of the table of means has the status and numbers of the mean of the fits that it's given.
 
-Those claims use the program's own geometry: a direction's vector, a sum, the nearest point on a
-circle, and the formulas for k and α95. So they don't show that those are right. Nor do they cover
-loading a site's fits and its limit, a search's SQL, or writing JSON and CSV.
+Those claims use the program's own geometry: a direction's vector, the nearest point on a circle, one
+round's step, the formulas for k and α95, and its limits on rounds and on stillness. So they don't
+show that those are right. Nor do they cover loading a site's fits and its limit, a search's SQL, or
+writing JSON and CSV.
 
 **Proved of the routes:**
 - A route can write a fit only after its transaction has asked for the lock on that site's row, and
