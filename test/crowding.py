@@ -1,0 +1,70 @@
+#!/usr/bin/env python3
+"""Checks that one student's reads can't keep the rest of the class waiting."""
+import os
+import subprocess
+import time
+import urllib.parse
+from concurrent.futures import ThreadPoolExecutor
+
+from portal import call, enroll, running
+
+PSQL = ["psql", "-qAt", "-v", "ON_ERROR_STOP=1", os.environ["DATABASE_URL"]]
+AT_ONCE = 32  # This is twice as many as the program has connections to the database.
+PATIENCE = 10  # In seconds, for a request that takes milliseconds by itself.
+FIT = {"specimen": "a", "kind": "line", "declination": 100, "inclination": 400, "deviation": 10}
+
+
+def promptly(token, method, path, body=None):
+    start = time.monotonic()
+    reply = call(token, method, path, body)
+    seconds = time.monotonic() - start
+    assert seconds < PATIENCE, f"{method} {path[:60]} took {seconds:.0f} s"
+    return reply
+
+
+def add_site(prof, name):
+    site = {"name": name, "max_deviation": 50, "specimens": ["a"]}
+    return call(prof, "POST", "/sites", site)["id"]
+
+
+def fill_quota(student, site):
+    fill = f"""
+        insert into fit
+          (student_id, site_id, specimen_id, revision, kind, declination, inclination, deviation)
+        select '{student["id"]}', site_id, id, revision, 'line', 0, 0, 10
+        from generate_series(1, 2000) revision, specimen where site_id = {site} order by revision;
+        analyze fit, specimen, site, st_member"""
+    subprocess.run(PSQL + ["-c", fill], check=True)
+
+
+def search_for(conditions):
+    query = {"filter": " and ".join(conditions), "sort": "-deviation"}
+    return f"/fits?{urllib.parse.urlencode(query)}"
+
+
+def flood(pool, student, path):
+    """Sends many requests at once, and gives them time to reach the database."""
+    request = (student["token"], "GET", path)
+    sent = [pool.submit(call, *request, expect=(200, 429)) for _ in range(AT_ONCE)]
+    time.sleep(1)
+    return sent
+
+
+def long_searches(prof, ann, bo):
+    """Ann sends many long searches at once, and Bo submits a fit meanwhile."""
+    site = add_site(prof, "Searched")
+    fill_quota(ann, site)
+    search = search_for(f"(is_latest or id != {n})" for n in range(240))
+    with ThreadPoolExecutor(AT_ONCE) as pool:
+        sent = flood(pool, ann, search)
+        promptly(bo["token"], "POST", f"/sites/{site}/fits", FIT)
+    assert any("items" in reply.result() for reply in sent)
+
+
+def main():
+    with running() as prof:
+        ann, bo = enroll(prof, "ann"), enroll(prof, "bo")
+        long_searches(prof, ann, bo)
+
+
+main()
