@@ -17,12 +17,17 @@ import ./grading
 import ./means
 import ./search
 import ./sites
+import ./turns
 
 // No route can write a fit until its transaction has the site's turn, and has seen the site open.
 claim before access.own_fits(_, site_id) inside db.change { sites.hold_open(_, site_id) returned _ }
 
 // Only the class's mean reads a classmate's fits for a student.
 claim never uses access.class_fits except [means.class_mean]
+
+// A route that's open to students can ask for fits to read only during a turn.
+claim before access.visible_fits(_) inside turns.read { true }
+claim before access.class_fits(_) inside turns.read { true }
 
 fn add_routes(edit router: http.Router<Text>) {
   accounts.add_routes(edit router)

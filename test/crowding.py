@@ -1,5 +1,6 @@
 #!/usr/bin/env python3
 """Checks that one student's reads can't keep the rest of the class waiting."""
+import contextlib
 import os
 import subprocess
 import time
@@ -61,9 +62,31 @@ def long_searches(prof, ann, bo):
     assert any("items" in reply.result() for reply in sent)
 
 
+@contextlib.contextmanager
+def slow_fits():
+    """No read of fits ends until this does, whatever it asks for."""
+    with subprocess.Popen(PSQL, stdin=subprocess.PIPE, stdout=subprocess.PIPE, text=True) as psql:
+        print("begin; lock table fit; select 'locked';", file=psql.stdin, flush=True)
+        assert psql.stdout.readline().strip() == "locked"
+        yield
+
+
+def slow_reads(prof, ann, bo):
+    """However slow Ann's reads are, others are served, and hers are answered in the end."""
+    site = f"/sites/{add_site(prof, 'Slow')}"
+    for path in ("/fits", f"{site}/mean", f"{site}/means/{ann['id']}"):
+        expected = call(ann["token"], "GET", path)
+        with ThreadPoolExecutor(AT_ONCE) as pool, slow_fits():
+            sent = flood(pool, ann, path)
+            promptly(bo["token"], "GET", site)
+            promptly(prof, "PUT", f"{site}/limit", {"max_deviation": 50})
+        assert all(reply.result() == expected for reply in sent), path
+
+
 def main():
     with running() as prof:
         ann, bo = enroll(prof, "ann"), enroll(prof, "bo")
+        slow_reads(prof, ann, bo)
         long_searches(prof, ann, bo)
 
 
