@@ -27,6 +27,7 @@
    from the class's mean and gaps in the fits' ids, my work changes nothing that they're sent.
 8. The search `is_latest and not is_over_limit` finds exactly the fits in a student's mean, and the
    table of means agrees with the routes.
+9. However slow my searches and means are, they hold one database connection at a time.
 
 ## Other rules
 - A portal serves one class, and any of its instructors may edit or lock any site.
@@ -43,6 +44,7 @@
 - Any whole declination is accepted and normalized. An inclination outside -900 to 900, or a
   deviation or a limit outside 0 to 900, is refused.
 - A site has at most 200 specimens, and a student at most 2,000 fits at a site, counting revisions.
+- A member's searches and means take turns. One that has waited for 20 seconds is refused with 429.
 - Lines are used as they're submitted, so reversed ones aren't flipped. A plane has no sector limits.
 - A mean is never more than 90 degrees from the mean of its lines. A vertical one has declination 0.
 - Widely scattered planes can come to rest in more than one place. The portal starts at the mean of

@@ -90,6 +90,8 @@ writing JSON and CSV.
 **Proved of the routes:**
 - A route can write a fit only after its transaction has asked for the lock on that site's row, and
   then read the site as open. That the SQL takes the lock, and keeps to that site, is only tested.
+- A route that's open to students asks for fits to read only during a turn. That the turn is the
+  caller's own, and lasts until the read has ended, is only tested.
 - Normalizing a declination always succeeds, and keeps its bearing.
 
 The compiler also checks that only the route for the class's mean calls `access.class_fits`, which is
@@ -107,4 +109,5 @@ new fit at a locked site.
 | `is_latest and not is_over_limit` finds the fits in a student's mean, and the tables agree with the routes | Against a plain model of a class, after each of many fits, limits and locks | src/model.tests |
 | A locked site's means don't change | A fit, a new limit and a new specimen race the lock in simulations, and queue with it in all 24 orders on Postgres. 30 clients also rush a lock | src/lock.tests, src/fits.tests, test/lock.py, test/course.py |
 | A student's replies don't depend on a classmate's work, but for the class's mean and fit ids | One class is played with and without that work, and the replies are compared byte for byte. How long they take isn't compared | src/privacy.tests |
+| One student's reads don't take the database from the rest | Each route that reads fits is flooded while their table is stalled, and so is a search with a long filter | test/crowding.py, src/turns.tests |
 | Who may see and change what, accounts, search and retries | On the running server | The other .tests files |

@@ -128,20 +128,23 @@ pub data Submission is Csv, Json, Row {
 }
 
 // `fits` has to have all of a student's revisions, or none. `is_latest` and `is_over_limit` have to
-// mean what they do in selection.stet, which model.tests checks.
+// mean what they do in selection.stet, which model.tests checks. `later` is a join, because
+// Postgres would compile and run a subquery once for each time that a filter names `is_latest`.
 pub fn submissions(fits: sql.Rows<Fits>) -> sql.Rows<Submission> {
   """
     select fit.id, fit.student_id, member.name as student, fit.site_id, site.name as site,
       specimen.name as specimen, fit.revision, fit.kind, fit.declination, fit.inclination,
       fit.deviation, fit.deviation > site.max_deviation as is_over_limit, fit.submitted_at,
-      not exists (
-        select from {fits} later
-        where later.site_id = fit.site_id and later.student_id = fit.student_id
-          and later.specimen_id = fit.specimen_id and later.id > fit.id
-      ) as is_latest
+      later.id is null as is_latest
     from {fits} fit
     join {sites()} site on site.id = fit.site_id
     join {specimens()} specimen on specimen.id = fit.specimen_id
     join {members_sql.member_names()} member on member.id = fit.student_id
+    left join lateral (
+      select other.id from {fits} other
+      where other.site_id = fit.site_id and other.student_id = fit.student_id
+        and other.specimen_id = fit.specimen_id and other.id > fit.id
+      limit 1
+    ) later on true
     """
 }

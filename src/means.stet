@@ -7,6 +7,7 @@ import ./access
 import ./mean { Mean }
 import ./selection { Fit }
 import ./sites { Site }
+import ./turns
 
 pub fn add_routes(edit router: http.Router<Text>) {
   // These read every revision of every fit at the site.
@@ -16,19 +17,26 @@ pub fn add_routes(edit router: http.Router<Text>) {
   })
 }
 
-fn class_mean(_: SignedIn<Text>, request: Request, id: Int) -> Mean {
-  (site, fits) = db.snapshot(tx => {
-    (sites.find(edit tx, id), tx.all<Fit>("select * from {access.class_fits(id)} order by id"))
-  })
+fn class_mean(caller: SignedIn<Text>, request: Request, id: Int) -> Mean {
+  turns.read(caller.id, () => {
+    (site, fits) = db.snapshot(tx => {
+      (sites.find(edit tx, id), tx.all<Fit>("select * from {access.class_fits(id)} order by id"))
+    })
 
-  request.compute(() => mean.of(fits, site.max_deviation))
+    request.compute(() => mean.of(fits, site.max_deviation))
+  })
 }
 
-fn student_mean(caller: MaybeStaff<Text>, request: Request, id: Int, student_id: Str) -> Mean {
-  (site, fits) = db.snapshot(tx => {
-    rows = access.student_fits(edit tx, caller, student_id)
-    (sites.find(edit tx, id), tx.all<Fit>("select * from {rows} where site_id = {id} order by id"))
-  })
+fn student_mean(user: MaybeStaff<Text>, request: Request, id: Int, student_id: Str) -> Mean {
+  turns.read(user.caller.id, () => {
+    (site, fits) = db.snapshot(tx => {
+      rows = access.student_fits(edit tx, user, student_id)
+      (
+        sites.find(edit tx, id),
+        tx.all<Fit>("select * from {rows} where site_id = {id} order by id"),
+      )
+    })
 
-  request.compute(() => mean.of(fits, site.max_deviation))
+    request.compute(() => mean.of(fits, site.max_deviation))
+  })
 }

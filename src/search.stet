@@ -7,6 +7,7 @@ import server/http { MaybeStaff }
 import server/owned
 import server/verbs { Verbs }
 import ./access { Submission }
+import ./turns
 
 pub fn add_routes(edit router: http.Router<Text>) { router.read("GET /fits", list_fits) }
 
@@ -43,9 +44,11 @@ pub fn Search.over(self, submissions: sql.Rows<Submission>) -> db_query.Query {
 }
 
 fn list_fits(
-  caller: MaybeStaff<Text>,
+  user: MaybeStaff<Text>,
   search: Search,
   paging: owned.Wanted<100>,
 ) -> Page<Submission> {
-  search.over(access.submissions(access.visible_fits(caller))).page<Submission>(paging.page())
+  turns.read(user.caller.id, () => {
+    search.over(access.submissions(access.visible_fits(user))).page<Submission>(paging.page())
+  })
 }
