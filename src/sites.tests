@@ -43,6 +43,26 @@ test "names are unique, and a bad site isn't saved" {
   })
 }
 
+// Names are often pasted from a spreadsheet or a web page, and can't be corrected once they're
+// saved.
+test "a name that only looks like another is refused, so that no specimen is listed twice" {
+  with_server(() => {
+    prof = log_in("prof")
+    path = "/sites/{helpers.add_site(prof, "Flow 1")}/specimens"
+    for unseen in ["\u{a0}", "\u{3000}", "\u{200b}", "\u{feff}", "\u{ad}", "\u{b}", "\r", "\t"] {
+      for name in ["a{unseen}", "{unseen}a", "Flow{unseen}1", "{unseen}"] {
+        specimens = json.object().put("specimens", [name])
+        expect prof.post(path, specimens.finish()).status() == 400
+        site = json.object().put("name", name).put("max_deviation", 50)
+        expect prof.post("/sites", site.finish()).status() == 400
+      }
+    }
+
+    names: List<Text> = ["Hekla 3/b (580°C)", "Þórsmörk", "玄武洞", "я".repeat(100)]
+    expect prof.post(path, json.object().put("specimens", names).finish()).status() == 201
+  })
+}
+
 test "a site has at most 200 specimens" {
   with_server(() => {
     prof = log_in("prof")
