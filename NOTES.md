@@ -38,7 +38,8 @@
 - Inviting someone who has no password, as after a reset, gives them the new invitation's role. A
   student who becomes an instructor keeps their fits, and their row in those sites' tables of means.
 - A fit has to name one of its site's specimens, spelled exactly. Sites and specimens can't be
-  renamed or removed, and their names have 1 to 100 characters, with no space at either end.
+  renamed or removed, and their names have 1 to 100 characters, with no space at either end. None
+  may be invisible, or be any space but the ordinary one.
 - A fit can be revised but not withdrawn, and every revision is kept. One that's over the limit is
   saved, and enters the means if the limit is raised.
 - Any whole declination is accepted and normalized. An inclination outside -900 to 900, or a

@@ -17,7 +17,7 @@ pub fn add_routes(edit router: http.Router<Text>) { router.change("POST /sites/:
 const max_fits = 2_000
 
 data NewFit is Json {
-  specimen: sites.Name,
+  specimen: Text,
   kind: Kind,
   declination: Int,
   inclination: Inclination,

@@ -1,5 +1,6 @@
 import keys
 import tasks
+import server/db
 import server/scenarios
 import server/test_db
 import ./helpers { add_site, enroll, log_in, send_fit, test_keys, with_server }
@@ -37,6 +38,18 @@ test "only students submit, for the site's own specimens, until it's locked" {
     _ = prof.post("/sites/{site}/lock", "")
     expect send_fit(ann, site, "a", 0, 0).text_at("code") == "site_locked"
     expect send_fit(ann, other, "a", 0, 0).int_at("revision") == 1
+  })
+}
+
+test "a saved specimen takes fits, even if a new one couldn't have its name" {
+  with_server(() => {
+    prof = log_in("prof")
+    (ann, site, name) = (enroll(prof, "ann"), add_site(prof, "Flow 1"), "e\u{a0}")
+    with db.Pool = db.new_pool(), db.Db = test_db.of_scene() {
+      _ = db.execute("insert into specimen (site_id, name) values ({site}, {name})")
+    }
+
+    expect send_fit(ann, site, name, 0, 0).status() == 201
   })
 }
 

@@ -4,6 +4,7 @@ import error
 import format
 import json { Json }
 import sql { Row }
+import server/account
 import server/db { Page, Tx }
 import server/http { Created, SignedIn, Staff }
 import server/owned
@@ -23,9 +24,10 @@ pub fn add_routes(edit router: http.Router<Text>) {
 
 const max_specimens = 200
 
-pub type Name = Text
-  where 1 <= it.char_count() <= 100 and it == it.trim(),
-    "must have 1 to 100 characters, with no space at either end"
+// For a new site or specimen. Saved names are read as Text, since some may predate this rule.
+type Name = Text
+  where 1 <= it.char_count() <= 100 and account.is_visible_name(it),
+    "must have 1 to 100 characters, with no space at either end and none that's invisible"
 
 pub data Site { id: Id<Sites>, name: Text, max_deviation: Deviation, locked_at: Moment? }
 pub Site is Json { writes_null = true }
