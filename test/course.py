@@ -6,6 +6,7 @@ import subprocess
 import time
 import urllib.parse
 from concurrent.futures import ThreadPoolExecutor
+from datetime import datetime
 
 import paper
 from portal import call, enroll, running
@@ -79,6 +80,10 @@ def rush(prof, students):
     print(f"{time.monotonic() - start:6.2f} s  {len(saved)} fits from {len(students)} at once")
 
     assert [int(row["id"]) for row in at_lock] == sorted(fit["id"] for fit in saved)
+    dates = [row["submitted_at"] for row in at_lock]
+    dates.append(call(prof, "GET", f"/sites/{site}")["locked_at"])
+    times = [datetime.fromisoformat(date) for date in dates]
+    assert times == sorted(times), "a fit is dated after a later one, or after the lock"
     check_mean(call(prof, "GET", f"/sites/{site}/mean"), saved)
     for student in students:
         mean = call(student["token"], "GET", f"/sites/{site}/means/{student['id']}")

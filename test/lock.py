@@ -9,6 +9,7 @@ import os
 import subprocess
 import time
 from concurrent.futures import ThreadPoolExecutor
+from datetime import datetime
 
 from portal import call, enroll, running
 
@@ -65,6 +66,9 @@ def race(prof, ann, order):
     saved = {name for name in writes if sent[name].result().get("code") != "site_locked"}
     # Postgres gives the row to the first in the queue. Once it has changed, any other may be next.
     assert not saved if order[0] == "lock" else order[0] in saved, (order, saved)
+    if "fit" in saved:
+        submitted_at = datetime.fromisoformat(sent["fit"].result()["submitted_at"])
+        assert submitted_at <= datetime.fromisoformat(locked["locked_at"]), order
 
     shown, mean, own_mean, _ = at_lock
     assert locked["max_deviation"] == shown["max_deviation"] == (70 if "limit" in saved else 50)
