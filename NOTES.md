@@ -42,6 +42,7 @@
   may be invisible, or be any space but the ordinary one.
 - A fit can be revised but not withdrawn, and every revision is kept. One that's over the limit is
   saved, and enters the means if the limit is raised.
+- A fit or a lock is dated as it's saved, so a site's times are in the order that its fits count.
 - Any whole declination is accepted and normalized. An inclination outside -900 to 900, or a
   deviation or a limit outside 0 to 900, is refused.
 - A site has at most 200 specimens, and a student at most 2,000 fits at a site, counting revisions.

@@ -133,9 +133,8 @@ fn set_limit(instructor: Staff<Text>, edit tx: Tx, id: Int, new: NewLimit) -> Si
 fn lock(instructor: Staff<Text>, edit tx: Tx, id: Int) -> Site {
   site = find_to_change(edit tx, instructor, id)
   if site.locked_at is not none { return site }
-  error.found(
-    tx.execute_one<Site>(
-      "update {access.sites_to_edit(instructor)} set locked_at = now() where id = {id} returning *"
-    )
-  )
+  error.found(tx.execute_one<Site>("""
+    update {access.sites_to_edit(instructor)} set locked_at = clock_timestamp()
+    where id = {id} returning *
+    """))
 }
