@@ -48,3 +48,16 @@ test "the class's mean has each specimen once, and a student's has only their ow
     expect prof.get("/sites/99/mean").status() == 404
   })
 }
+
+test "the class's mean doesn't hint at a classmate's fit that it leaves out" {
+  with_server(() => {
+    prof = log_in("prof")
+    (ann, bo, site) = (enroll(prof, "ann"), enroll(prof, "bo"), add_site(prof, "Flow 1"))
+    _ = send_fit(ann, site, "b", 100, 400)
+    _ = send_fit(bo, site, "a", 200, 400)
+    _ = send_fit(bo, site, "b", 300, 400)
+
+    // Both are means of Bo's two fits.
+    expect bo.get("/sites/{site}/mean").body == bo.get("/sites/{site}/means/{id_of("bo")}").body
+  })
+}
