@@ -46,6 +46,9 @@ pub fn of(submitted: [Fit], limit: Deviation) -> Mean {
   claim (result.cone is not none)
     == (result.status == :found and entered.size >= 3 and entered.any(fit => fit.kind == :line))
 
+  // The list's order says nothing about the fits that were left out.
+  claim result.fit_ids.is_sorted()
+
   // Nobody is shown a confidence that rests on too little.
   claim if result.cone is not none { result.fit_ids.size >= 3 and result.lines >= 1 }
 

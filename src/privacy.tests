@@ -51,10 +51,6 @@ test "a student can't tell what a classmate has submitted" {
     (flow, dike) = (add_site(prof, "Flow 1"), add_site(prof, "Dike"))
     _ = send_fit(bo, flow, "a", 100, 400)
 
-    // A class's mean lists specimens in the order of their first usable fits, so Di settles that.
-    di = enroll(prof, "di")
-    for specimen in ["a", "b"] { _ = send_fit(di, flow, specimen, 0, 300) }
-
     _ = worlds.secretly(ann, outsiders: [bo], () => submit_as_ann(ann, flow, dike))
 
     // A gap in the ids may show that Ann has submitted, so make it the same in both worlds.
