@@ -75,7 +75,8 @@ plane's pole) and `unsettled` (the points still moved after 100,000 rounds).
   the limit, and the class's mean has no fit that its student's own mean leaves out.
 
 **Proved of a mean:**
-- Its status and numbers are worked out from the fits that it lists, and from no others.
+- Its status and numbers are worked out from the fits that it lists, and from no others. It lists
+  them in the order of their ids.
 - It has a direction only once the evolving mean has stopped, with a point from every plane.
 - If it has a line, it lacks a direction only if the vectors cancel out, the mean stops on a plane's
   pole, or the mean moved in every one of its rounds.

@@ -39,7 +39,7 @@ const negligible = 1e-9
 // `submitted` may have any fits of one site, including those that were replaced.
 pub fn of(submitted: [Fit], limit: Deviation) -> Mean {
   spec entered = selection.select(submitted, limit)
-  claim result.fit_ids == entered.map(fit => fit.id)
+  claim result.fit_ids == entered.map(fit => fit.id).sorted()
   claim result.lines == entered.count(fit => fit.kind == :line)
   claim result.planes == entered.count(fit => fit.kind == :plane)
   claim (result.status == :no_lines) == not entered.any(fit => fit.kind == :line)
@@ -69,7 +69,7 @@ pub fn of(submitted: [Fit], limit: Deviation) -> Mean {
     status: :no_lines,
     lines: lines.size,
     planes: poles.size,
-    fit_ids: fits.map(fit => fit.id),
+    fit_ids: fits.map(fit => fit.id).sorted(),
   }
 
   if lines.is_empty() { return counted }

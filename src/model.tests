@@ -89,7 +89,7 @@ fn ids_of(fits: [SavedWork]) -> List<Int> { fits.map(fit => fit.id).sorted() }
 // Checks that a mean is of exactly these fits, and returns the cells that its row should end with.
 fn check_mean(reply: Reply, expected: [SavedWork]) -> Text {
   ids = json.decode<List<Int>>(reply.json_at("fit_ids"))
-  expect ids.sorted() == ids_of(expected)
+  expect ids == ids_of(expected)
 
   // Only the arithmetic is the server's own. These fits leave it nothing to choose.
   fits = ids.map(id => {
