@@ -68,7 +68,7 @@ plane's pole) and `unsettled` (the points still moved after 100,000 rounds).
 
 ## What's proved and what's tested
 **Proved of the fits that enter a mean,** for any list of fits in any order:
-- No specimen counts twice.
+- No specimen counts twice. One that an instructor lists under two names is two specimens.
 - Each is its student's latest for that specimen, and is within the site's limit. Every such fit is
   used, unless a classmate's newer one for the specimen is.
 - Given that no two fits share an id, a student's mean has exactly their latest fits that are within
@@ -95,12 +95,15 @@ writing JSON and CSV.
   caller's own, and lasts until the read has ended, is only tested.
 - Normalizing a declination always succeeds, and keeps its bearing.
 
+The first two go by the functions that src/access.stet has today for reaching fits, so a new one would
+need a claim of its own. No proof covers a change to a site's limit or its specimens.
+
 The compiler also checks that only the route for the class's mean calls `access.class_fits`, which is
 what reads classmates' fits for a student.
 
 **Checked at run time.** An angle's range is checked as it's read and as a mean is rounded. The
-database refuses an angle that's out of range, any change to a saved fit or a locked site, and a
-new fit at a locked site.
+database refuses an angle that's out of range, any change to a saved fit, a change to a locked site's
+limit or lock, and a new fit there. Only the routes keep a locked site's specimens as they are.
 
 **Only tested:**
 
@@ -109,6 +112,7 @@ new fit at a locked site.
 | The mean, k and α95 | Against a second implementation of the paper's steps, on steep, reversed, scattered and plane-heavy sites, and against simulated sites whose true direction is known. Not against published data | test/sites.py, test/course.py, src/mean.tests |
 | `is_latest and not is_over_limit` finds the fits in a student's mean, and the tables agree with the routes | Against a plain model of a class, after each of many fits, limits and locks | src/model.tests |
 | A locked site's means don't change | A fit, a new limit and a new specimen race the lock in simulations, and queue with it in all 24 orders on Postgres. 30 clients also rush a lock | src/lock.tests, src/fits.tests, test/lock.py, test/course.py |
+| A site's times follow the order of its fits and its lock | In that rush, and in those 24 orders | test/course.py, test/lock.py |
 | A student's replies don't depend on a classmate's work, but for the class's mean and fit ids | One class is played with and without that work, and the replies are compared byte for byte. How long they take isn't compared | src/privacy.tests |
 | One student's reads don't take the database from the rest | Each route that reads fits is flooded while their table is stalled, and so is a search with a long filter | test/crowding.py, src/turns.tests |
 | Who may see and change what, accounts, search and retries | On the running server | The other .tests files |
