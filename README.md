@@ -91,8 +91,8 @@ writing JSON and CSV.
 **Proved of the routes:**
 - A route can write a fit only after its transaction has asked for the lock on that site's row, and
   then read the site as open. That the SQL takes the lock, and keeps to that site, is only tested.
-- A route that's open to students asks for fits to read only during a turn. That the turn is the
-  caller's own, and lasts until the read has ended, is only tested.
+- A search or a mean that a student can ask for waits its turn before it asks for any fits. That each
+  member has one turn at a time, which lasts until the read has ended, is only tested.
 - Normalizing a declination always succeeds, and keeps its bearing.
 
 The first two go by the functions that src/access.stet has today for reaching fits, so a new one would

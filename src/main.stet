@@ -25,7 +25,7 @@ claim before access.own_fits(_, site_id) inside db.change { sites.hold_open(_, s
 // Only the class's mean reads a classmate's fits for a student.
 claim never uses access.class_fits except [means.class_mean]
 
-// A route that's open to students can ask for fits to read only during a turn.
+// A search or a mean that's open to students can ask for its fits only during a turn.
 claim before access.visible_fits(_) inside turns.read { true }
 claim before access.class_fits(_) inside turns.read { true }
 
