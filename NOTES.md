@@ -1,27 +1,13 @@
 # Notes
 
 ## Open questions
-1. **Is a site's mean the class's, or each student's?** SPEC.md has one mean "for each site", but
-   uses "the student's latest" fit and grades means. The portal reports both. A student's mean has
-   only their fits. The class's mean has, for each specimen, the newest of the fits that enter the
-   students' own means. If each specimen has one student, that's simply everyone's latest fits.
-   Otherwise, whoever submits last can replace the whole of the class's mean with their own.
-2. **May students see the class's mean before the site is locked?** They may, and that lets them
+1. **May students see the class's mean before the site is locked?** They may, and that lets them
    copy. It has no names, but a student who sends lines that cancel out for the other specimens
    reads a classmate's line from it exactly, however many fits the site has. The alternative is to
    show it to students only after the lock.
-3. **Does a site with only planes have a mean?** It has none. Planes are drawn toward "the mean of
-   the lines", and without a line they can't tell a direction from its opposite.
-4. **If a student's latest fit is over the limit, does their earlier one count?** It doesn't. They
-   have withdrawn it, so the specimen is left out of their mean.
-5. **Should the cone be the paper's α95, or a true 95% cone?** It's the paper's, and with planes that's
-   too narrow. In simulated sites it held the true direction 95% of the time with lines alone, 90%
-   with four lines and four planes, and 81% with one line and twelve planes.
-6. **Should it be possible to remove an instructor?** It isn't. A reset signs one out, but any codes
+2. **Should it be possible to remove an instructor?** It isn't. A reset signs one out, but any codes
    that they were given, even for a new instructor, work until those members are reset too or the week
    is up. An instructor whom the settings once named can't be reset at all, even by their successor.
-7. **Should a site with both polarities be flipped to one?** It isn't. Lines are used as they're
-   submitted, so three normal and two reversed ones that agree well give a k of 1.
 
 ## Rules that must always hold
 1. No specimen counts twice in a mean.
@@ -56,10 +42,18 @@
 - A site has at most 200 specimens, and a student at most 2,000 fits at a site, counting revisions.
 - A request has at most 64 KiB, so a long list of long names may have to be added in parts.
 - A member's searches and means take turns. One that has waited for 20 seconds is refused with 429.
+- A site has both a class's mean and each student's. A student's has only their fits. The class's
+  has, for each specimen, the newest of the fits that enter the students' own means, so whoever
+  submits last can replace the whole of it.
+- A latest fit that's over the limit doesn't bring back an earlier one. The specimen is left out of
+  that student's mean.
+- Planes alone have no mean.
+- Lines aren't flipped to one polarity, since an instructor needs to see a reversed one. So three
+  normal and two reversed lines that agree well give a k of 1.
 - A plane has no sector limits.
 - A mean is never more than 90 degrees from the mean of its lines. A vertical one has declination 0.
 - Widely scattered planes can come to rest in more than one place. The portal starts at the mean of
   the lines and moves all the points at once, so a program that moves one at a time may differ there.
   If such fits are exactly symmetrical, the mean can stay balanced between two of those places.
 - The precision is rounded to one place. It's null for one fit, and for fits that agree exactly.
-- A cone is at most 1800, which is the whole sphere.
+- The cone is the paper's α95, which the course teaches. It's at most 1800, which is the whole sphere.

@@ -66,6 +66,10 @@ In a mean, `precision` is Fisher's k, and `cone` is the paper's α95. It has a d
 `found`. The others are `no_lines`, `undetermined` (the lines cancel out, or their mean is exactly a
 plane's pole) and `unsettled` (the points still moved after 100,000 rounds).
 
+**With many planes, the paper's α95 is narrower than a true 95% cone.** In simulated sites it held the
+true direction 95% of the time with lines alone, 90% with four lines and four planes, and 81% with one
+line and twelve planes.
+
 ## What's proved and what's tested
 **Proved of the fits that enter a mean,** for any list of fits in any order:
 - No specimen counts twice. One that an instructor lists under two names is two specimens.
