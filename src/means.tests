@@ -1,5 +1,5 @@
 import keys
-import server/scenarios
+import server/scenarios { Reply }
 import ./helpers { add_site, enroll, id_of, log_in, send_fit, test_keys, with_server }
 
 with scenarios
@@ -59,5 +59,47 @@ test "the class's mean doesn't hint at a classmate's fit that it leaves out" {
 
     // Both are means of Bo's two fits.
     expect bo.get("/sites/{site}/mean").body == bo.get("/sites/{site}/means/{id_of("bo")}").body
+  })
+}
+
+fn is_site_open(reply: Reply) -> Bool {
+  reply.status() == 403 and reply.text_at("code") == "site_open"
+}
+
+fn direction_in(reply: Reply) -> (Int, Int) {
+  expect reply.text_at("status") == "found"
+  (reply.int_at("declination"), reply.int_at("inclination"))
+}
+
+test "students can't read the class's mean until its site is locked" {
+  with_server(() => {
+    prof = log_in("prof")
+    (ann, bob) = (enroll(prof, "ann"), enroll(prof, "bob"))
+    (site, other) = (add_site(prof, "Flow 1"), add_site(prof, "Flow 2"))
+    path = "/sites/{site}/mean"
+
+    refusal = bob.get(path)
+    _ = send_fit(ann, site, "a", 1850, -400)
+    for reply in [refusal, bob.get(path), ann.get(path)] {
+      expect is_site_open(reply) and reply.body == refusal.body
+    }
+
+    expect direction_in(ann.get("/sites/{site}/means/{id_of("ann")}")) == (1850, -400)
+    expect bob.get("/sites/99/mean").status() == 404
+
+    // Bob's lines cancel out, which leaves Ann's as the class's mean.
+    _ = send_fit(bob, site, "b", 0, 0)
+    _ = send_fit(bob, site, "c", 1800, 0)
+    expect is_site_open(bob.get(path))
+    expect bob.get("/sites/{site}/means/{id_of("bob")}").text_at("status") == "undetermined"
+    expected = `{"status":"found","lines":3,"planes":0,"declination":1850,"inclination":-400,`
+      + `"precision":1,"cone":1800,"fit_ids":[1,2,3]}`
+    expect prof.get(path).body == expected
+
+    _ = prof.post("/sites/{site}/lock", "")
+    for student in [ann, bob] {
+      expect student.get(path).body == expected
+      expect is_site_open(student.get("/sites/{other}/mean"))
+    }
   })
 }
