@@ -1,7 +1,7 @@
 // Reports a site's mean, for the whole class or for one student. Means aren't stored, so none can
 // be out of date.
 import server/db { Tx }
-import server/http { MaybeStaff, Request, SignedIn }
+import server/http { MaybeStaff, Request }
 import server/verbs { Verbs }
 import ./access
 import ./mean { Mean }
@@ -17,8 +17,13 @@ pub fn add_routes(edit router: http.Router<Text>) {
   })
 }
 
-fn class_mean(caller: SignedIn<Text>, request: Request, id: Int) -> Mean {
-  turns.read(caller.id, () => {
+fn class_mean(user: MaybeStaff<Text>, request: Request, id: Int) -> Mean {
+  // A student is only sent the mean of a site that this request has read as locked.
+  claim if succeeds and user.staff is none {
+    last sites.find(_, id) returned site and site.locked_at is not none
+  }
+
+  turns.read(user.caller.id, () => {
     (site, fits) = db.snapshot(tx => {
       (sites.find(edit tx, id), tx.all<Fit>("select * from {access.class_fits(id)} order by id"))
     })

@@ -116,8 +116,13 @@ fn Class.check_means(self, at: Site) -> List<Text> {
   newest = Specimen.all.filter_map(
     specimen => copy usable.last_where(fit => fit.work.specimen == specimen)
   )
-  cells = check_mean(@students[0].get("/sites/{site.id}/mean"), newest)
-  var rows: List<Text> = ["{at.name}|{site.is_locked}||{cells}"]
+  class_path = "/sites/{site.id}/mean"
+  class_mean = @prof.get(class_path)
+  var rows: List<Text> = ["{at.name}|{site.is_locked}||{check_mean(class_mean, newest)}"]
+  for client in @students {
+    reply = client.get(class_path)
+    expect if site.is_locked { reply.body == class_mean.body } else { reply.status() == 403 }
+  }
 
   for student in Student.all {
     (client, own) = (@students[Int(student)], usable.filter(fit => fit.work.student == student))

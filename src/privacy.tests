@@ -30,6 +30,7 @@ fn work_as_bo(bo: TestClient, flow: Int, dike: Int) {
   expect send_fit(bo, flow, "c", 300, 400, deviation: 60).status() == 201
   expect send_fit(bo, flow, "z", 300, 400).status() == 400
   for site in [flow, dike] {
+    _ = bo.get("/sites/{site}/mean")
     expect bo.get("/sites/{site}/means/{id_of("bo")}").status() == 200
     expect bo.get("/sites/{site}/means/{id_of("ann")}").status() == 404
   }
@@ -57,8 +58,9 @@ test "a student can't tell what a classmate has submitted" {
     execute("select setval('fit_id_seq', 100)")
     work_as_bo(bo, flow, dike)
 
-    // So may the class's means, until Cy's newer fits have replaced hers there.
-    for site in [flow, dike] { _ = send_fit(cy, site, "a", 0, 500) }
+    // One site stays open. The other's mean shows nothing of Ann's, since newer fits replace hers.
+    _ = send_fit(cy, flow, "a", 0, 500)
+    _ = prof.post("/sites/{flow}/lock", "")
   })
 }
 
