@@ -1,11 +1,7 @@
 # Notes
 
 ## Open questions
-1. **May students see the class's mean before the site is locked?** They may, and that lets them
-   copy. It has no names, but a student who sends lines that cancel out for the other specimens
-   reads a classmate's line from it exactly, however many fits the site has. The alternative is to
-   show it to students only after the lock.
-2. **Should it be possible to remove an instructor?** It isn't. A reset signs one out, but any codes
+1. **Should it be possible to remove an instructor?** It isn't. A reset signs one out, but any codes
    that they were given, even for a new instructor, work until those members are reset too or the week
    is up. An instructor whom the settings once named can't be reset at all, even by their successor.
 
@@ -17,8 +13,9 @@
 4. Every declination is from 0 to 3599, and every inclination from -900 to 900.
 5. A confidence cone is reported only for three fits or more, at least one of them a line.
 6. Once a site is locked, nothing that its means depend on changes.
-7. Nobody else can submit a fit as me, and no other student can list my fits or read my mean. Apart
-   from the class's mean and gaps in the fits' ids, my work changes nothing that they're sent.
+7. Nobody else can submit a fit as me, and no other student can list my fits or read my mean. Until a
+   site is locked, my fits there change nothing that another student is sent, apart from gaps in the
+   fits' ids. After that, they change only the class's mean.
 8. The search `is_latest and not is_over_limit` finds exactly the fits in a student's mean, and the
    table of means agrees with the routes.
 9. However slow my searches and means are, they hold one database connection at a time.

@@ -28,10 +28,11 @@ line. It listens on 127.0.0.1:8080, unless you set HOST or PORT.
     as $ANN /sites/1/fits --json '{"specimen":"a","kind":"line","declination":1850,"inclination":-400,"deviation":21}'
     as $ANN /sites/1/fits --json '{"specimen":"b","kind":"plane","declination":900,"inclination":50,"deviation":44}'
     as $ANN /sites/1/fits --json '{"specimen":"c","kind":"plane","declination":2300,"inclination":400,"deviation":38}'
+
+    as $PROF /sites/1/lock -X POST
     as $ANN /sites/1/mean
     # {"status":"found","lines":1,"planes":2,"declination":1808,"inclination":-391,"precision":248.3,"cone":130,"fit_ids":[1,2,3]}
 
-    as $PROF /sites/1/lock -X POST
     as $PROF /fits -G --data-urlencode 'filter=kind = "plane" and deviation > 40' -d sort=-deviation
     as $PROF /means.csv
 
@@ -49,7 +50,7 @@ line. It listens on 127.0.0.1:8080, unless you set HOST or PORT.
 | `POST /sites/:id/lock` | Instructors | Locks the site for good |
 | `GET /sites`, `GET /sites/:id` | Members | Lists the sites, or shows one with its specimens |
 | `POST /sites/:id/fits` | Students | Submits or revises a fit. For a plane, the direction is its pole. Send an `idempotency-key` header to retry safely |
-| `GET /sites/:id/mean` | Members | The class's mean |
+| `GET /sites/:id/mean` | Members | The class's mean. A student gets 403 `site_open` until the site is locked |
 | `GET /sites/:id/means/:student_id` | That student, instructors | The mean of one student's fits |
 | `GET /fits?filter=&sort=` | Members | Searches submissions. A student finds only their own |
 | `GET /fits.csv?filter=&sort=` | Instructors | Downloads all that a search finds |
@@ -97,6 +98,8 @@ writing JSON and CSV.
   then read the site as open. That the SQL takes the lock, and keeps to that site, is only tested.
 - A search or a mean that a student can ask for waits its turn before it asks for any fits. That each
   member has one turn at a time, which lasts until the read has ended, is only tested.
+- A student is only sent the class's mean if that request has read the site as locked. That the mean
+  is of that site's fits, and that instructors can always read it, is only tested.
 - Normalizing a declination always succeeds, and keeps its bearing.
 
 The first two go by the functions that src/access.stet has today for reaching fits, so a new one would
@@ -117,6 +120,6 @@ limit or lock, and a new fit there. Only the routes keep a locked site's specime
 | `is_latest and not is_over_limit` finds the fits in a student's mean, and the tables agree with the routes | Against a plain model of a class, after each of many fits, limits and locks | src/model.tests |
 | A locked site's means don't change | A fit, a new limit and a new specimen race the lock in simulations, and queue with it in all 24 orders on Postgres. 30 clients also rush a lock | src/lock.tests, src/fits.tests, test/lock.py, test/course.py |
 | A site's times follow the order of its fits and its lock | In that rush, and in those 24 orders | test/course.py, test/lock.py |
-| A student's replies don't depend on a classmate's work, but for the class's mean and fit ids | One class is played with and without that work, and the replies are compared byte for byte. How long they take isn't compared | src/privacy.tests |
+| A student's replies don't depend on a classmate's work, but for a locked site's mean and gaps in fit ids | One class is played with and without that work, and the replies are compared byte for byte. How long they take isn't compared | src/privacy.tests |
 | One student's reads don't take the database from the rest | Each route that reads fits is flooded while their table is stalled, and so is a search with a long filter | test/crowding.py, src/turns.tests |
 | Who may see and change what, accounts, search and retries | On the running server | The other .tests files |

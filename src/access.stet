@@ -11,6 +11,7 @@ import server/tables
 import server/verbs
 import ./angles { Declination, Deviation, Inclination }
 import ./selection { Fit, Kind }
+import ./sites { Site }
 
 // In order of rank, since the library knows a role by its number. Its `Staff` are the instructors.
 pub type Role = student | instructor
@@ -104,9 +105,14 @@ pub fn student_fits(edit tx: Tx, user: MaybeStaff<Text>, id: Str) -> sql.Rows<Fi
   visible_fits(user).where("student_id = {id}")
 }
 
-// Everyone's, whoever is asking. main.stet claims that only the class's mean calls this.
-pub fn class_fits(site_id: Int) -> sql.Rows<Fit> {
-  Fits.whole().any_owner_read<Fit>("site_id = {site_id}")
+// Everyone's. A student could copy from their mean, and so gets 403 until the site is locked.
+// main.stet claims that only the class's mean calls this.
+pub fn class_fits(user: MaybeStaff<Text>, site: Site) -> sql.Rows<Fit> {
+  if user.staff is none and site.locked_at is none {
+    fail error.forbidden("the class's mean is shown once the site is locked", code: "site_open")
+  }
+
+  Fits.whole().any_owner_read<Fit>("site_id = {site.id}")
 }
 
 // A fit with what a person needs to make sense of it.

@@ -27,7 +27,7 @@ claim never uses access.class_fits except [means.class_mean]
 
 // A search or a mean that's open to students can ask for its fits only during a turn.
 claim before access.visible_fits(_) inside turns.read { true }
-claim before access.class_fits(_) inside turns.read { true }
+claim before access.class_fits(_, _) inside turns.read { true }
 
 fn add_routes(edit router: http.Router<Text>) {
   accounts.add_routes(edit router)

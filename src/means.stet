@@ -25,7 +25,9 @@ fn class_mean(user: MaybeStaff<Text>, request: Request, id: Int) -> Mean {
 
   turns.read(user.caller.id, () => {
     (site, fits) = db.snapshot(tx => {
-      (sites.find(edit tx, id), tx.all<Fit>("select * from {access.class_fits(id)} order by id"))
+      found = sites.find(edit tx, id)
+      rows = access.class_fits(user, found)
+      (found, tx.all<Fit>("select * from {rows} order by id"))
     })
 
     request.compute(() => mean.of(fits, site.max_deviation))

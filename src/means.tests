@@ -22,10 +22,10 @@ test "a mean follows revisions and the limit" {
     _ = prof.put("/sites/{site}/limit", `{"max_deviation":51}`)
     expected = `{"status":"found","lines":1,"planes":2,"declination":1808,"inclination":-391,`
       + `"precision":248.3,"cone":130,"fit_ids":[3,4,5]}`
-    expect ann.get(path).body == expected and ann.get("/sites/{site}/mean").body == expected
+    expect ann.get(path).body == expected and prof.get("/sites/{site}/mean").body == expected
 
     _ = prof.post("/sites/{site}/lock", "")
-    expect prof.get(path).body == expected
+    expect prof.get(path).body == expected and ann.get("/sites/{site}/mean").body == expected
   })
 }
 
@@ -38,6 +38,7 @@ test "the class's mean has each specimen once, and a student's has only their ow
     _ = send_fit(bo, site, "b", 300, 400)
     _ = send_fit(bo, site, "c", 400, 400)
     _ = send_fit(bo, site, "a", 500, 400, deviation: 200)
+    _ = prof.post("/sites/{site}/lock", "")
 
     anns = "/sites/{site}/means/{id_of("ann")}"
     expect ann.get("/sites/{site}/mean").json_at("fit_ids") == "[1,3,4]"
@@ -56,6 +57,7 @@ test "the class's mean doesn't hint at a classmate's fit that it leaves out" {
     _ = send_fit(ann, site, "b", 100, 400)
     _ = send_fit(bo, site, "a", 200, 400)
     _ = send_fit(bo, site, "b", 300, 400)
+    _ = prof.post("/sites/{site}/lock", "")
 
     // Both are means of Bo's two fits.
     expect bo.get("/sites/{site}/mean").body == bo.get("/sites/{site}/means/{id_of("bo")}").body

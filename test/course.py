@@ -108,6 +108,7 @@ def full_quotas(prof, students):
     fit = random_fit(random.Random(0))
     refusal = call(students[0]["token"], "POST", f"/sites/{site}/fits", fit, expect=(409,))
     assert refusal["code"] == "too_many_fits", refusal
+    call(prof, "POST", f"/sites/{site}/lock")
     for path in (f"/sites/{site}/mean", f"/sites/{site}/means/{students[0]['id']}"):
         mean = timed(students[0]["token"], path)
         assert (mean["status"], mean["lines"], mean["planes"]) == ("found", 1, 199), mean

@@ -74,7 +74,9 @@ def slow_fits():
 def slow_reads(prof, ann, bo):
     """However slow Ann's reads are, others are served, and hers are answered in the end."""
     site = f"/sites/{add_site(prof, 'Slow')}"
-    for path in ("/fits", f"{site}/mean", f"{site}/means/{ann['id']}"):
+    locked = f"/sites/{add_site(prof, 'Locked')}"
+    call(prof, "POST", f"{locked}/lock")
+    for path in ("/fits", f"{locked}/mean", f"{site}/means/{ann['id']}"):
         expected = call(ann["token"], "GET", path)
         with ThreadPoolExecutor(AT_ONCE) as pool, slow_fits():
             sent = flood(pool, ann, path)

@@ -86,7 +86,7 @@ def check(prof, student, name, draw):
     poles = [paper.vector(fit) for fit in fits if fit["kind"] == "plane"]
     start = resting_place(lines, poles) if kind.scatter > 0.5 else total(lines)
     expected = paper.numbers(lines, poles, start)
-    reported = call(student["token"], "GET", f"{path}/mean")
+    reported = call(prof, "GET", f"{path}/mean")
     assert {field: reported[field] for field in expected} == expected, (title, reported, expected)
 
 
