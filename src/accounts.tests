@@ -1,6 +1,6 @@
 import keys
-import server/scenarios { anonymous, as_user, kill, start, wait }
-import ./helpers { enroll, id_of, test_keys, try_login, with_server }
+import server/scenarios { Reply, anonymous, as_user, kill, start, wait }
+import ./helpers { enroll, id_of, reset, test_keys, try_login, with_server }
 
 with scenarios
 with Keys, keys.KeyChecks = test_keys()
@@ -73,5 +73,67 @@ test "the first instructor renews another's expired invitation" {
     renewed = helpers.log_in("prof").post("/members/{invitation.text_at("id")}/reset", "")
     expect helpers.join(renewed.text_at("code"), "magnetite 580").status() == 204
     expect try_login("assistant", "magnetite 580").text_at("role") == "instructor"
+  })
+}
+
+// `handed_out` is the reply to an invitation or a reset.
+fn use_code(handed_out: Reply) -> Reply {
+  helpers.join(handed_out.text_at("code"), "{handed_out.text_at("name")}'s password")
+}
+
+fn is_canceled(handed_out: Reply) -> Bool {
+  reply = use_code(handed_out)
+  reply.status() == 403
+    and reply.text_at("code") == "bad_code"
+    and reply.body == helpers.join("a guess", "magnetite 580").body
+}
+
+fn is_outranked(reply: Reply) -> Bool {
+  reply.status() == 403 and reply.text_at("code") == "outranked"
+}
+
+test "resetting an instructor cancels their unused codes for good, and nobody else's" {
+  with_server(() => {
+    prof = helpers.log_in("prof")
+    (ann, site) = (enroll(prof, "ann"), helpers.add_site(prof, "Flow 1"))
+    _ = helpers.send_fit(ann, site, "a", 1850, -400)
+    ta = enroll(prof, "ta", "instructor")
+    (ann_id, ta_id) = (id_of("ann"), id_of("ta"))
+    kept = [helpers.invite(ta, "spare", "instructor"), helpers.invite(ta, "eve"), reset(ta, ann_id)]
+    cy = enroll(ta, "cy")
+    _ = helpers.invite(ta, "dee")
+    for_dee = helpers.invite(prof, "dee")
+    members = prof.get("/members").body
+
+    for_ta = reset(prof, ta_id)
+    for code in kept { expect is_canceled(code) }
+    expect prof.get("/members").body == members.replace(
+      `"name":"ta","role":"instructor","has_joined":true`,
+      `"name":"ta","role":"instructor","has_joined":false`,
+    )
+    expect cy.get("/sites").status() == 200 and use_code(for_dee).status() == 204
+
+    kill()
+    start([])
+    expect use_code(for_ta).status() == 204
+    for code in kept { expect is_canceled(code) }
+
+    ta_again = helpers.log_in("ta")
+    for code in [helpers.invite(ta_again, "eve"), reset(ta_again, ann_id)] {
+      expect use_code(code).status() == 204
+    }
+
+    expect id_of("ann") == ann_id
+    mean = helpers.log_in("ann").get("/sites/{site}/means/{ann_id}")
+    expect mean.int_at("declination") == 1850 and mean.int_at("inclination") == -400
+  })
+}
+
+test "a reset that's refused cancels nothing" {
+  with_server(() => {
+    prof = helpers.log_in("prof")
+    (ta, for_fay) = (enroll(prof, "ta", "instructor"), helpers.invite(prof, "fay"))
+    expect is_outranked(reset(ta, id_of("prof")))
+    expect use_code(for_fay).status() == 204
   })
 }

@@ -30,6 +30,8 @@ pub fn invite(by: TestClient, name: Str, role: Str = "student") -> Reply {
   by.post("/members", json.object().put("name", name).put("role", role).finish())
 }
 
+pub fn reset(by: TestClient, id: Str) -> Reply { by.post("/members/{id}/reset", "") }
+
 pub fn join(code: Str, password: Str) -> Reply {
   anonymous().post("/join", json.object().put("code", code).put("password", password).finish())
 }
