@@ -1,0 +1,165 @@
+// Runs invitations and resets on the server and on a plain model of who may get in. Everyone keeps
+// every code and session that they've ever had, and tries them later.
+import keys
+import random
+import server/scenarios { Reply, TestClient, kill, start }
+import ./access { Role }
+import ./helpers { id_of, invite, join, log_in, reset, try_login }
+
+with scenarios
+with Keys, keys.KeyChecks = helpers.test_keys()
+
+// There are few, so that actions often meet.
+type Name = prof | ta | tb | ann | bo
+
+type Action =
+  | invite(by: Name, whom: Name, role: Role)
+  | reset(by: Name, whom: Name)
+  | join(Name)  // If they have a code that should work
+  | restart
+
+type Actions = List<Action> where it.size <= 12
+
+data Member { id: Text, role: Role, session: TestClient? = none }
+data Code { text: Text, holder: Name, whom: Name, is_live: Bool = true }
+
+type Roster {
+  members: Map<Name, Member> = Map(),
+  codes: List<Code> = [],
+  ended_sessions: List<TestClient> = [],
+}
+
+// It starts with two assistants and a student, and with a code in each assistant's hands.
+fn Roster.new() -> Roster {
+  var roster = Roster {}
+  roster.members[:prof] = Member { id: id_of("prof"), role: :instructor, session: log_in("prof") }
+  for name in [Name.ta, Name.tb, Name.ann] {
+    roster.invite(:prof, name, if name == :ann { :student } else { :instructor })
+    roster.join(name)
+  }
+
+  roster.invite(:ta, :bo, :instructor)
+  roster.reset(:tb, :ann)
+  roster
+}
+
+fn Roster.act(edit self, action: Action) {
+  match action {
+    :invite(by, whom, role) => @invite(by, whom, role)
+    :reset(by, whom) => @reset(by, whom)
+    :join(name) => @join(name)
+    :restart => {
+      kill()
+      start([])
+    }
+  }
+}
+
+fn Roster.may_manage(self, by: Name, whom: Name) -> Bool {
+  is_instructor = @members.get(whom)?.role == some(Role.instructor)
+  @members[by].role == :instructor and (not is_instructor or (by == :prof and whom != :prof))
+}
+
+fn Roster.invite(edit self, by: Name, whom: Name, role: Role) {
+  session = @members.get(by)?.session else return
+  reply = invite(session, whom.name, role.name)
+  if @members[by].role == :instructor and @members.get(whom)?.session is not none {
+    expect reply.status() == 409
+  } else if @may_manage(by, whom) {
+    expect reply.status() == 201
+    @members[whom] = Member { id: @members.get(whom)?.id else reply.text_at("id"), role }
+    @add_code(reply, by, whom)
+  } else {
+    expect reply.status() == 403
+  }
+}
+
+fn Roster.reset(edit self, by: Name, whom: Name) {
+  session = @members.get(by)?.session else return
+  member = copy @members.get(whom) else return
+  reply = reset(session, member.id)
+  expect reply.status() == if @may_manage(by, whom) { 200 } else { 403 }
+  if reply.status() != 200 { return }
+
+  if member.session is some(ended) { @ended_sessions.push(ended) }
+  @members[whom] = Member { ..member, session: none }
+  for edit code in @codes {
+    if code.holder == whom { code.is_live = false }
+  }
+
+  @add_code(reply, by, whom)
+  expect try_login(whom.name, "{whom.name}'s password").status() == 401
+}
+
+fn Roster.add_code(edit self, reply: Reply, holder: Name, whom: Name) {
+  for edit code in @codes {
+    if code.whom == whom { code.is_live = false }
+  }
+
+  @codes.push(Code { text: reply.text_at("code"), holder, whom })
+}
+
+fn Roster.join(edit self, name: Name) {
+  at = @codes.find_where(code => code.whom == name and code.is_live) else return
+  expect join(@codes.remove(at).text, "{name.name}'s password").status() == 204
+  @members[name].session = log_in(name.name)
+}
+
+fn Roster.check(self) {
+  for code in @codes {
+    if not code.is_live {
+      expect join(code.text, "magnetite 580").text_at("code") == "bad_code"
+    }
+  }
+
+  for session in @ended_sessions { expect session.get("/sites").status() == 401 }
+  for _, member in @members {
+    session = member.session else continue
+    expect session.get("/members").status() == if member.role == :instructor { 200 } else { 403 }
+  }
+}
+
+fn play(actions: [Action]) {
+  helpers.with_server(() => {
+    var roster = Roster.new()
+    for action in actions {
+      roster.act(action)
+      roster.check()
+    }
+
+    // Few actions happen to reset an instructor who holds a code, so every run ends with a reset.
+    roster.reset(:prof, :ta)
+    roster.check()
+    for name in Name.all { roster.join(name) }
+    roster.check()
+  })
+}
+
+test "only the codes and sessions of a plain roster get anyone in" (actions: Actions) {
+  set_time_limit(120s)
+  play(actions)
+}
+
+// Generated lists are short, so they seldom have someone who is reset, comes back and is reset
+// again.
+test "that holds through a long term of invitations and resets" {
+  set_time_limit(120s)
+  var rng = random.new(1988), actions = List<Action>()
+  for round in 0..20 {
+    for _ in 0..5 {
+      (by, whom) = (Name.all[rng.below(3)], Name.all[rng.below(Name.all.size)])
+      choices: List<Action> = [
+        :invite(by, whom, Role.all[rng.below(2)]),
+        :reset(by, whom),
+        :join(whom),
+      ]
+      actions.push(choices[rng.below(3)])
+    }
+
+    assistant = Name.all[1 + rng.below(2)]
+    actions.append([:reset(:prof, assistant), :join(assistant)])
+    if round % 5 == 4 { actions.push(:restart) }
+  }
+
+  play(actions)
+}
