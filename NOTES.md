@@ -1,9 +1,8 @@
 # Notes
 
 ## Open questions
-1. **Should it be possible to remove an instructor?** It isn't. A reset signs one out, but any codes
-   that they were given, even for a new instructor, work until those members are reset too or the week
-   is up. An instructor whom the settings once named can't be reset at all, even by their successor.
+1. **Should it be possible to remove an instructor?** A reset does that, but an instructor whom the
+   settings once named can't be reset at all, even by their successor.
 
 ## Rules that must always hold
 1. No specimen counts twice in a mean.
@@ -19,6 +18,8 @@
 8. The search `is_latest and not is_over_limit` finds exactly the fits in a student's mean, and the
    table of means agrees with the routes.
 9. However slow my searches and means are, they hold one database connection at a time.
+10. Once an instructor has been reset, no password, session or unused code that they held gets anyone
+    in. README.md has the one exception, for codes from an older build.
 
 ## Other rules
 - A portal serves one class, and any of its instructors may edit or lock any site.
@@ -26,6 +27,8 @@
   could sign in as them. That's the one exception to rule 7, and the student would find their code
   used or their password gone.
 - Only an instructor who was added by the settings can reset another instructor, or invite them again.
+- A canceled code is refused as a guess is, even after its instructor has joined again. A reset
+  that's refused cancels nothing.
 - Inviting someone who has no password, as after a reset, gives them the new invitation's role. A
   student who becomes an instructor keeps their fits, and their row in those sites' tables of means.
 - A fit has to name one of its site's specimens, spelled exactly. Sites and specimens can't be

@@ -36,6 +36,16 @@ line. It listens on 127.0.0.1:8080, unless you set HOST or PORT.
     as $PROF /fits -G --data-urlencode 'filter=kind = "plane" and deviation > 40' -d sort=-deviation
     as $PROF /means.csv
 
+## Removing an instructor
+Reset them, and discard the new code. Their password and sessions end, and so does every unused code
+that they got by inviting or resetting someone. The people whom those were for keep their place, role
+and fits, and can be invited or reset again. Anyone who has already joined stays in, so look through
+`GET /members`, and reset any account that the instructor may have joined as.
+
+Older builds didn't record who got a code. So **a code that was already out when you installed this
+one may work until its week is up,** unless you invite or reset the person that it's for. An older
+build would also accept a canceled code, so none will start once this one has.
+
 ## Routes
 | Route | Who | What it does |
 |-|-|-|
@@ -44,7 +54,7 @@ line. It listens on 127.0.0.1:8080, unless you set HOST or PORT.
 | `POST /login` | Anyone | Gives a bearer `token` and the member's `id`, for a `name` and `password` |
 | `POST /logout`, `PUT /password` | Members | Ends the session, or replaces `old_password` with `password` |
 | `GET /members` | Instructors | Lists the members |
-| `POST /members/:id/reset` | Instructors | Ends a password and its sessions, and gives a new `code` |
+| `POST /members/:id/reset` | Instructors | Ends a password and its sessions, cancels the unused codes that the member got by inviting or resetting others, and gives a new `code` |
 | `POST /sites` | Instructors | Adds a site, with its `name`, `max_deviation` and `specimens` |
 | `POST /sites/:id/specimens`, `PUT /sites/:id/limit` | Instructors | Adds `specimens`, or sets `max_deviation` |
 | `POST /sites/:id/lock` | Instructors | Locks the site for good |
@@ -100,13 +110,16 @@ writing JSON and CSV.
   member has one turn at a time, which lasts until the read has ended, is only tested.
 - A student is only sent the class's mean if that request has read the site as locked. That the mean
   is of that site's fits, and that instructors can always read it, is only tested.
+- A reset that succeeds has ended the member's password, and then asked to cancel the codes that they
+  hold. That those are recorded, canceled and refused is only tested.
 - Normalizing a declination always succeeds, and keeps its bearing.
 
 The first two go by the functions that src/access.stet has today for reaching fits, so a new one would
 need a claim of its own. No proof covers a change to a site's limit or its specimens.
 
 The compiler also checks that only the route for the class's mean calls `access.class_fits`, which is
-what reads classmates' fits for a student.
+what reads classmates' fits for a student. It checks that only src/codes.stet makes a code or accepts
+one, and that only the route for a reset can end someone else's password.
 
 **Checked at run time.** An angle's range is checked as it's read and as a mean is rounded. The
 database refuses an angle that's out of range, any change to a saved fit, a change to a locked site's
@@ -122,4 +135,5 @@ limit or lock, and a new fit there. Only the routes keep a locked site's specime
 | A site's times follow the order of its fits and its lock | In that rush, and in those 24 orders | test/course.py, test/lock.py |
 | A student's replies don't depend on a classmate's work, but for a locked site's mean and gaps in fit ids | One class is played with and without that work, and the replies are compared byte for byte. How long they take isn't compared | src/privacy.tests |
 | One student's reads don't take the database from the rest | Each route that reads fits is flooded while their table is stalled, and so is a search with a long filter | test/crowding.py, src/turns.tests |
+| No password, session or unused code of a reset instructor's gets anyone in, and other people's still do | Against a plain model of the members, after each of many invitations, resets and restarts. Invitations and joins also race a reset in simulations | src/roster.tests, src/accounts.tests |
 | Who may see and change what, accounts, search and retries | On the running server | The other .tests files |

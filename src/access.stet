@@ -5,6 +5,7 @@ import json { Json }
 import sql { Row }
 import server/db { Tx }
 import server/http { MaybeStaff, SignedIn, Staff }
+import server/members
 import server/members_sql
 import server/row_ids
 import server/tables
@@ -34,6 +35,20 @@ pub Student is verbs.Caller<Text> {
 
 pub fn member_name(edit tx: Tx, _: Staff<Text>, id: Str) -> Text? {
   tx.one<Text>("select name from {members_sql.member_names()} member where id = {id}")
+}
+
+pub type Codes {}
+Codes is tables.Shared { name = "code" }
+
+pub fn codes_to_edit(_: Staff<Text>) -> sql.Writable<Codes, sql.Everyone> { Codes.rows() }
+
+// These two are for someone who is joining, and so hasn't signed in.
+pub fn code_with(hash: [u8; 32]) -> sql.Rows<Codes> {
+  Codes.rows().where("hash = {hash[..]}").read_only()
+}
+
+pub fn code_for(member: members.Member) -> sql.Writable<Codes, sql.Everyone> {
+  Codes.rows().where("member_id = {member.id}")
 }
 
 pub type Sites {}

@@ -8,9 +8,9 @@ import server/db { Tx }
 import server/http { Anyone, NoLimit, Request, Response, SignedIn, Staff }
 import server/members
 import server/members_sql
-import server/password_reset
 import server/verbs { Verbs }
 import ./access { Role }
+import ./codes
 
 const accounts = members_sql.Accounts {}
 
@@ -60,33 +60,33 @@ fn list_members(_: Staff<Text>) -> List<Person> { members_sql.list().items.map(P
 data Invitation is Json { name: Text, role: Role }
 
 fn invite(instructor: Staff<Text>, edit tx: Tx, invitation: Invitation) -> Response {
-  (code, permission) = (auth.new_token(), members.as_staff(instructor))
-  member = password_reset.invite_by_hand(edit tx, invitation.name, code, permission, accounts)
+  (member, code) = codes.issue(edit tx, instructor, invitation.name, accounts)
   rank = Int(invitation.role)
-  members.set_role(edit tx, member.id, rank, permission, accounts)
+  members.set_role(edit tx, member.id, rank, members.as_staff(instructor), accounts)
   reply_with(201, members.Member { ..member, role: rank }).with_token("code", code)
 }
 
-// Ends the password and sessions of someone of a lower rank, and invites them again. They keep
-// their role and their fits.
+// Ends the password, sessions and unused codes of someone of a lower rank, and invites them again.
+// They keep their role and their fits.
 fn reset_password(instructor: Staff<Text>, edit tx: Tx, id: Str) -> Response {
+  // The new password waits for the member's requests in progress, so no code of theirs is missed.
+  claim before codes.cancel_held_by(_, _, holder_id) {
+    members.set_password(_, holder_id, _, _, _) returned _
+  }
+
+  claim if succeeds { codes.cancel_held_by(_, _, id) returned _ }
+
   name = error.found(access.member_name(edit tx, instructor, id))
-  (code, permission) = (auth.new_token(), members.as_staff(instructor))
-  members.set_password(edit tx, id, members.no_password(), permission, accounts)
-  member = password_reset.invite_by_hand(edit tx, name, code, permission, accounts)
+  members.set_password(edit tx, id, members.no_password(), members.as_staff(instructor), accounts)
+  codes.cancel_held_by(edit tx, instructor, id)
+  (member, code) = codes.issue(edit tx, instructor, name, accounts)
   reply_with(200, member).with_token("code", code)
 }
 
 data Joining is Json { code: Text, password: Password }
 
 fn join(_: Anyone<NoLimit>, request: Request, joining: Joining) -> Response {
-  password_reset.finish(
-    request,
-    joining.code,
-    joining.password,
-    accounts,
-    (_, _) => http.empty(204),
-  )
+  codes.redeem(request, joining.code, joining.password, accounts)
 }
 
 data Credentials is Json { name: Text, password: Password }

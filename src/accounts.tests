@@ -1,5 +1,6 @@
 import keys
-import server/scenarios { Reply, anonymous, as_user, kill, start, wait }
+import tasks
+import server/scenarios { Reply, TestClient, anonymous, as_user, kill, start, wait }
 import ./helpers { enroll, id_of, reset, test_keys, try_login, with_server }
 
 with scenarios
@@ -82,10 +83,13 @@ fn use_code(handed_out: Reply) -> Reply {
 }
 
 fn is_canceled(handed_out: Reply) -> Bool {
-  reply = use_code(handed_out)
-  reply.status() == 403
-    and reply.text_at("code") == "bad_code"
-    and reply.body == helpers.join("a guess", "magnetite 580").body
+  passwords: [Str] = ["magnetite 580", "short"]
+  passwords.all(password => {
+    reply = helpers.join(handed_out.text_at("code"), password)
+    reply.status() == 403
+      and reply.text_at("code") == "bad_code"
+      and reply.body == helpers.join("a guess", password).body
+  })
 }
 
 fn is_outranked(reply: Reply) -> Bool {
@@ -135,5 +139,57 @@ test "a reset that's refused cancels nothing" {
     (ta, for_fay) = (enroll(prof, "ta", "instructor"), helpers.invite(prof, "fay"))
     expect is_outranked(reset(ta, id_of("prof")))
     expect use_code(for_fay).status() == 204
+  })
+}
+
+test "a code that's asked for during its holder's reset is canceled, or never made" {
+  with_server(() => {
+    prof = helpers.log_in("prof")
+    (ta, _) = (enroll(prof, "ta", "instructor"), enroll(prof, "ann"))
+    (ta_id, ann_id) = (id_of("ta"), id_of("ann"))
+    (for_ta, for_eve, for_ann) = simulate(
+      only: [],
+      () => tasks.all(
+        () => reset(prof, ta_id),
+        () => helpers.invite(ta, "eve"),
+        () => reset(ta, ann_id),
+      ),
+    )
+
+    expect for_ta.status() == 200
+    for reply in [for_eve, for_ann] { expect reply.status() == 401 or is_canceled(reply) }
+  })
+}
+
+fn reset_and_list(prof: TestClient, id: Str) -> Reply {
+  expect reset(prof, id).status() == 200
+  prof.get("/members")
+}
+
+test "a code that races its holder's reset is used before that's answered, or not at all" {
+  with_server(() => {
+    prof = helpers.log_in("prof")
+    (for_eve, ta_id) = (helpers.invite(enroll(prof, "ta", "instructor"), "eve"), id_of("ta"))
+    (joined, at_reset) = simulate(
+      only: [],
+      () => tasks.all(() => use_code(for_eve), () => reset_and_list(prof, ta_id)),
+    )
+
+    expect at_reset.text_at("2.name") == "eve"
+    is_in = at_reset.json_at("2.has_joined") == "true"
+    expect joined.status() == if is_in { 204 } else { 403 }
+    expect try_login("eve", "eve's password").status() == if is_in { 200 } else { 401 }
+  })
+}
+
+test "an invitation that's renewed during its old holder's reset works" {
+  with_server(() => {
+    prof = helpers.log_in("prof")
+    (ta, tb) = (enroll(prof, "ta", "instructor"), enroll(prof, "tb", "instructor"))
+    (first, ta_id) = (helpers.invite(ta, "dee"), id_of("ta"))
+    (for_ta, renewed) =
+      simulate(only: [], () => tasks.all(() => reset(prof, ta_id), () => helpers.invite(tb, "dee")))
+
+    expect for_ta.status() == 200 and is_canceled(first) and use_code(renewed).status() == 204
   })
 }

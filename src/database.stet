@@ -74,5 +74,18 @@ pub Migrations is db.Schema {
     // `now()` is when the transaction began, which is before its wait for the site's turn.
     db.step("date_fit_in_turn", "alter table fit alter submitted_at set default clock_timestamp()")
       .ignorable(),
+
+    // Each member's newest code, until it's used. An older build would accept a canceled one.
+    db.step(
+      "create_code",
+      """
+        create table code (
+          member_id text primary key references st_member,
+          hash bytea not null unique,
+          holder_id text not null references st_member,
+          is_canceled boolean not null default false);
+        create index on code (holder_id)
+        """,
+    ).block_rollback(),
   ]
 }

@@ -7,10 +7,13 @@ import system
 import server/config
 import server/db { Db }
 import server/http
+import server/members
+import server/password_reset
 import server/session
 import server/session_sql
 import ./access { Role }
 import ./accounts
+import ./codes
 import ./database
 import ./fits
 import ./grading
@@ -28,6 +31,11 @@ claim never uses access.class_fits except [means.class_mean]
 // A search or a mean that's open to students can ask for its fits only during a turn.
 claim before access.visible_fits(_) inside turns.read { true }
 claim before access.class_fits(_, _) inside turns.read { true }
+
+// No route makes a code, accepts one or resets a member without going by who holds each code.
+claim never uses password_reset.invite_by_hand except [codes.issue]
+claim never uses password_reset.finish except [codes.redeem]
+claim never uses members.set_password except [accounts.reset_password]
 
 fn add_routes(edit router: http.Router<Text>) {
   accounts.add_routes(edit router)
