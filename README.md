@@ -135,5 +135,5 @@ limit or lock, and a new fit there. Only the routes keep a locked site's specime
 | A site's times follow the order of its fits and its lock | In that rush, and in those 24 orders | test/course.py, test/lock.py |
 | A student's replies don't depend on a classmate's work, but for a locked site's mean and gaps in fit ids | One class is played with and without that work, and the replies are compared byte for byte. How long they take isn't compared | src/privacy.tests |
 | One student's reads don't take the database from the rest | Each route that reads fits is flooded while their table is stalled, and so is a search with a long filter | test/crowding.py, src/turns.tests |
-| No password, session or unused code of a reset instructor's gets anyone in, and other people's still do | Against a plain model of the members, after each of many invitations, resets and restarts. Invitations and joins also race a reset in simulations | src/roster.tests, src/accounts.tests |
+| No password, session or unused code of a reset instructor's gets anyone in, and other people's still do | Against a plain model of the members, after each of many invitations, resets and restarts. Invitations and joins also race a reset in simulations, and a stalled invitation does on Postgres | src/roster.tests, src/accounts.tests, test/reset.py |
 | Who may see and change what, accounts, search and retries | On the running server | The other .tests files |

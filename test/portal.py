@@ -30,8 +30,8 @@ def log_in(name):
     return call(None, "POST", "/login", {"name": name, "password": f"{name} likes basalt"})
 
 
-def enroll(prof, name):
-    code = call(prof, "POST", "/members", {"name": name, "role": "student"})["code"]
+def enroll(prof, name, role="student"):
+    code = call(prof, "POST", "/members", {"name": name, "role": role})["code"]
     call(None, "POST", "/join", {"code": code, "password": f"{name} likes basalt"})
     return log_in(name)
 
