@@ -1,7 +1,7 @@
 import keys
 import tasks
-import server/scenarios { Reply, TestClient, anonymous, as_user, kill, start, wait }
-import ./helpers { enroll, id_of, reset, test_keys, try_login, with_server }
+import server/scenarios { Reply, TestClient, anonymous, as_user, kill, move_clock, start, wait }
+import ./helpers { enroll, id_of, reset, restart_with, test_keys, try_login, with_server }
 
 with scenarios
 with Keys, keys.KeyChecks = test_keys()
@@ -191,5 +191,50 @@ test "an invitation that's renewed during its old holder's reset works" {
       simulate(only: [], () => tasks.all(() => reset(prof, ta_id), () => helpers.invite(tb, "dee")))
 
     expect for_ta.status() == 200 and is_canceled(first) and use_code(renewed).status() == 204
+  })
+}
+
+test "a new head can reset the old one, who is then an ordinary instructor for good" {
+  with_server(() => {
+    prof = helpers.log_in("prof")
+    (_, for_gus) = (enroll(prof, "ta", "instructor"), helpers.invite(prof, "gus"))
+    restart_with("dean")
+    dean = helpers.log_in("dean")
+    (prof_id, ta_id, dean_id) = (id_of("prof"), id_of("ta"), id_of("dean"))
+    expect prof.get("/means.csv").status() == 200
+    expect is_outranked(reset(prof, ta_id)) and is_outranked(reset(prof, dean_id))
+
+    for_prof = reset(dean, prof_id)
+    expect for_prof.status() == 200 and for_prof.text_at("role") == "instructor"
+    expect prof.get("/sites").status() == 401 and is_canceled(for_gus)
+
+    expect use_code(for_prof).status() == 204
+    restart_with("prof")
+    expect is_outranked(reset(helpers.log_in("prof"), dean_id))
+    expect is_outranked(reset(dean, dean_id)) and reset(dean, ta_id).status() == 200
+  })
+}
+
+fn check_handed_over(earlier: Str, head: Str) {
+  expect is_outranked(reset(helpers.log_in(earlier), id_of(head)))
+  expect reset(helpers.log_in(head), id_of(earlier)).status() == 200
+}
+
+test "of the heads that an older build left, the last to be added is the head" {
+  with_server(() => {
+    for name in ["dean", "chair"] { restart_with(name) }
+    helpers.execute("update st_member set role = 2")
+    restart_with(each("", "prof", "chair"))
+    for earlier in ["prof", "dean"] { check_handed_over(earlier, "chair") }
+  })
+}
+
+test "a new head takes over even if the clock has been put back" {
+  with_server(() => {
+    move_clock(24h * 365)
+    restart_with("dean")
+    move_clock(24h * -365)
+    for _ in 0..2 { restart_with("chair") }
+    check_handed_over("dean", "chair")
   })
 }

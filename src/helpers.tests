@@ -3,8 +3,9 @@
 import csv
 import json
 import keys { FakeKeys }
+import sql
 import server/db { Schema }
-import server/scenarios { Reply, TestClient, anonymous, as_user }
+import server/scenarios { Reply, TestClient, anonymous, as_user, start }
 import server/sheets
 import server/test_db
 import ./database
@@ -16,6 +17,14 @@ pub fn test_keys() -> FakeKeys { FakeKeys.with_keys([("DATABASE_URL", "".bytes)]
 pub fn with_server(scene: fn()) {
   settings: [Str] = ["INSTRUCTOR_NAME=prof", "INSTRUCTOR_PASSWORD=prof's password"]
   test_db.run(main.main, database.Migrations.steps, settings: settings, scene)
+}
+
+pub fn restart_with(instructor: Str) {
+  start(["INSTRUCTOR_NAME={instructor}", "INSTRUCTOR_PASSWORD={instructor}'s password"])
+}
+
+pub fn execute(statement: sql.Statement) {
+  with db.Pool = db.new_pool(), db.Db = test_db.of_scene() { _ = db.execute(statement) }
 }
 
 pub fn try_login(name: Str, password: Str) -> Reply {

@@ -1,19 +1,14 @@
 // Plays a class twice, with and without Ann's work, and compares all that Bo is sent, byte for
 // byte.
 import keys
-import sql
-import server/db
 import server/scenarios { Reply, TestClient }
-import server/test_db
 import server/two_worlds
-import ./helpers { add_site, enroll, id_of, log_in, search, send_fit, test_keys, with_server }
+import ./helpers {
+  add_site, enroll, execute, id_of, log_in, search, send_fit, test_keys, with_server,
+}
 
 with scenarios
 with Keys, keys.KeyChecks = test_keys()
-
-fn execute(statement: sql.Statement) {
-  with db.Pool = db.new_pool(), db.Db = test_db.of_scene() { _ = db.execute(statement) }
-}
 
 // Ann revises the specimen that Bo has fitted, goes over the limit, and starts a second site.
 fn submit_as_ann(ann: TestClient, flow: Int, dike: Int) -> Reply {
