@@ -1,22 +1,22 @@
-// Runs invitations and resets on the server and on a plain model of who may get in. Everyone keeps
-// every code and session that they've ever had, and tries them later.
+// Runs invitations, resets and handovers on the server and on a plain model of who may get in.
+// Everyone keeps every code and session that they've ever had, and tries them later.
 import keys
 import random
-import server/scenarios { Reply, TestClient, kill, start }
+import server/scenarios { Reply, TestClient, kill }
 import ./access { Role }
-import ./helpers { id_of, invite, join, log_in, reset, try_login }
+import ./helpers { id_of, invite, join, log_in, reset, restart_with, try_login }
 
 with scenarios
 with Keys, keys.KeyChecks = helpers.test_keys()
 
 // There are few, so that actions often meet.
-type Name = prof | ta | tb | ann | bo
+type Name = prof | ta | tb | dean | chair | ann | bo
 
 type Action =
   | invite(by: Name, whom: Name, role: Role)
   | reset(by: Name, whom: Name)
-  | join(Name)  // If they have a code that should work
-  | restart
+  | join(Name)      // If they have a code that should work
+  | restart(Name?)  // With this name in the settings
 
 type Actions = List<Action> where it.size <= 12
 
@@ -24,6 +24,7 @@ data Member { id: Text, role: Role, session: TestClient? = none }
 data Code { text: Text, holder: Name, whom: Name, is_live: Bool = true }
 
 type Roster {
+  head: Name = :prof,
   members: Map<Name, Member> = Map(),
   codes: List<Code> = [],
   ended_sessions: List<TestClient> = [],
@@ -48,16 +49,22 @@ fn Roster.act(edit self, action: Action) {
     :invite(by, whom, role) => @invite(by, whom, role)
     :reset(by, whom) => @reset(by, whom)
     :join(name) => @join(name)
-    :restart => {
-      kill()
-      start([])
-    }
+    :restart(name) => @restart(name)
   }
+}
+
+fn Roster.restart(edit self, setting: Name?) {
+  kill()
+  restart_with(setting?.name else "")
+  name = setting else return
+  if @members.has(name) { return }
+  @members[name] = Member { id: id_of(name.name), role: :instructor, session: log_in(name.name) }
+  @head = name
 }
 
 fn Roster.may_manage(self, by: Name, whom: Name) -> Bool {
   is_instructor = @members.get(whom)?.role == some(Role.instructor)
-  @members[by].role == :instructor and (not is_instructor or (by == :prof and whom != :prof))
+  @members[by].role == :instructor and (not is_instructor or (by == @head and whom != @head))
 }
 
 fn Roster.invite(edit self, by: Name, whom: Name, role: Role) {
@@ -127,8 +134,8 @@ fn play(actions: [Action]) {
       roster.check()
     }
 
-    // Few actions happen to reset an instructor who holds a code, so every run ends with a reset.
-    roster.reset(:prof, :ta)
+    // Few actions happen to reset an instructor who holds a code, so every run ends with resets.
+    for by in Name.all { roster.reset(by, :ta) }
     roster.check()
     for name in Name.all { roster.join(name) }
     roster.check()
@@ -145,20 +152,28 @@ test "only the codes and sessions of a plain roster get anyone in" (actions: Act
 test "that holds through a long term of invitations and resets" {
   set_time_limit(120s)
   var rng = random.new(1988), actions = List<Action>()
-  for round in 0..20 {
-    for _ in 0..5 {
-      (by, whom) = (Name.all[rng.below(3)], Name.all[rng.below(Name.all.size)])
-      choices: List<Action> = [
-        :invite(by, whom, Role.all[rng.below(2)]),
-        :reset(by, whom),
-        :join(whom),
-      ]
-      actions.push(choices[rng.below(3)])
+  for head in [Name.prof, Name.dean, Name.chair] {
+    actions.push(:restart(head))
+    instructors = [Name.prof, Name.ta, Name.tb, head]
+    for _ in 0..7 {
+      for _ in 0..5 {
+        (by, whom) = (instructors[rng.below(4)], Name.all[rng.below(Name.all.size)])
+
+        // A later head's name stays free.
+        invitee = if whom is :dean | :chair { head } else { whom }
+        choices: List<Action> = [
+          :invite(by, invitee, Role.all[rng.below(2)]),
+          :reset(by, whom),
+          :join(whom),
+        ]
+        actions.push(choices[rng.below(3)])
+      }
+
+      other = instructors[rng.below(3)]
+      actions.append([:reset(head, other), :join(other)])
     }
 
-    assistant = Name.all[1 + rng.below(2)]
-    actions.append([:reset(:prof, assistant), :join(assistant)])
-    if round % 5 == 4 { actions.push(:restart) }
+    actions.append([:restart(none), :restart(Name.prof), :restart(Name.bo)])
   }
 
   play(actions)
