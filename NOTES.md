@@ -1,8 +1,7 @@
 # Notes
 
 ## Open questions
-1. **Should it be possible to remove an instructor?** A reset does that, but an instructor whom the
-   settings once named can't be reset at all, even by their successor.
+None.
 
 ## Rules that must always hold
 1. No specimen counts twice in a mean.
@@ -20,13 +19,15 @@
 9. However slow my searches and means are, they hold one database connection at a time.
 10. Once an instructor has been reset, no password, session or unused code that they held gets anyone
     in. README.md has the one exception, for codes from an older build.
+11. Only the head can reset an instructor, and nobody can reset the head.
 
 ## Other rules
 - A portal serves one class, and any of its instructors may edit or lock any site.
 - Whoever holds an invitation's code can use it, so an instructor who invites or resets a student
   could sign in as them. That's the one exception to rule 7, and the student would find their code
   used or their password gone.
-- Only an instructor who was added by the settings can reset another instructor, or invite them again.
+- The head is the instructor whom the settings added most recently. An earlier head's unused codes
+  work until that instructor is reset.
 - A canceled code is refused as a guess is, even after its instructor has joined again. A reset
   that's refused cancels nothing.
 - Inviting someone who has no password, as after a reset, gives them the new invitation's role. A

@@ -8,7 +8,8 @@ download tables for grading.
 **Every angle is a whole number of tenths of a degree,** in requests, replies and downloads.
 
 ## Running it
-Build it with `stet build`. Then start it on Postgres 14 or later, with the first instructor's login:
+Build it with `stet build`. Then start it on Postgres 14 or later, with the login of the first
+instructor, who is the course's *head*:
 
     export INSTRUCTOR_NAME=prof INSTRUCTOR_PASSWORD='choose a long one'
     DATABASE_URL=postgres://user:password@localhost/portal tmp/main
@@ -36,11 +37,20 @@ line. It listens on 127.0.0.1:8080, unless you set HOST or PORT.
     as $PROF /fits -G --data-urlencode 'filter=kind = "plane" and deviation > 40' -d sort=-deviation
     as $PROF /means.csv
 
+## Handing a course over
+Restart the portal with a new INSTRUCTOR_NAME and an INSTRUCTOR_PASSWORD. That adds an instructor, who
+is now the head. **The name mustn't be a member's already,** even an invited one's: starting with such
+a name, or with none, doesn't change who the head is.
+
+Only the head can reset another instructor or invite one again, and nobody can reset the head. An
+earlier head is an ordinary instructor, and keeps their access until they're removed. If an older
+build added several instructors from the settings, the last of them is the head.
+
 ## Removing an instructor
-Reset them, and discard the new code. Their password and sessions end, and so does every unused code
-that they got by inviting or resetting someone. The people whom those were for keep their place, role
-and fits, and can be invited or reset again. Anyone who has already joined stays in, so look through
-`GET /members`, and reset any account that the instructor may have joined as.
+The head resets them, and discards the new code. Their password and sessions end, and so does every
+unused code that they got by inviting or resetting someone. The people whom those were for keep their
+place, role and fits, and can be invited or reset again. Anyone who has already joined stays in, so
+look through `GET /members`, and reset any account that the instructor may have joined as.
 
 Older builds didn't record who got a code. So **a code that was already out when you installed this
 one may work until its week is up,** unless you invite or reset the person that it's for. An older
@@ -119,7 +129,8 @@ need a claim of its own. No proof covers a change to a site's limit or its speci
 
 The compiler also checks that only the route for the class's mean calls `access.class_fits`, which is
 what reads classmates' fits for a student. It checks that only src/codes.stet makes a code or accepts
-one, and that only the route for a reset can end someone else's password.
+one, that only the route for a reset can end someone else's password, and that no route skips the
+library's test of rank.
 
 **Checked at run time.** An angle's range is checked as it's read and as a mean is rounded. The
 database refuses an angle that's out of range, any change to a saved fit, a change to a locked site's
@@ -136,4 +147,5 @@ limit or lock, and a new fit there. Only the routes keep a locked site's specime
 | A student's replies don't depend on a classmate's work, but for a locked site's mean and gaps in fit ids | One class is played with and without that work, and the replies are compared byte for byte. How long they take isn't compared | src/privacy.tests |
 | One student's reads don't take the database from the rest | Each route that reads fits is flooded while their table is stalled, and so is a search with a long filter | test/crowding.py, src/turns.tests |
 | No password, session or unused code of a reset instructor's gets anyone in, and other people's still do | Against a plain model of the members, after each of many invitations, resets and restarts. Invitations and joins also race a reset in simulations, and a stalled invitation does on Postgres | src/roster.tests, src/accounts.tests, test/reset.py |
+| Only the head can reset an instructor, and nobody can reset the head | Against that model, through handovers. Also with the heads that an older build leaves, and with a clock that's put back | src/roster.tests, src/accounts.tests |
 | Who may see and change what, accounts, search and retries | On the running server | The other .tests files |

@@ -30,10 +30,36 @@ pub fn add_routes(edit router: http.Router<Text>) {
   })
 }
 
-// They outrank the instructors whom they invite, and so can renew a lost invitation or password.
-pub fn add_first_instructor() {
-  rank = Int(Role.instructor) + 1
-  members.add_admin_from_env("INSTRUCTOR_NAME", "INSTRUCTOR_PASSWORD", accounts, rank)
+// The library lets a member reset, or invite again, only those of a lower rank. So one instructor,
+// the head, has a rank above the rest.
+const head_rank = Int(Role.instructor) + 1
+
+// If the settings name someone new, adds them as the head.
+pub fn appoint_head() {
+  earlier = head_ids()
+  members.add_admin_from_env_with(
+    "INSTRUCTOR_NAME",
+    "INSTRUCTOR_PASSWORD",
+    accounts,
+    head_rank,
+    (tx, _) => step_down(edit tx, earlier),
+  )
+
+  // An older build may have left several, and so may servers that start at once. The newest stays.
+  var others = head_ids()
+  _ = others.pop()
+  db.transaction(tx => step_down(edit tx, others))
+}
+
+// In the order that they were added, by the clock.
+fn head_ids() -> List<Text> {
+  members_sql.list().items.filter(member => member.role == head_rank).map(member => member.id)
+}
+
+fn step_down(edit tx: Tx, ids: [Text]) {
+  for id in ids {
+    members.set_role(edit tx, id, Int(Role.instructor), members.allowed_by_app(), accounts)
+  }
 }
 
 pub fn identify(request: http.SignInRequest) -> auth.SignIn<Text> {

@@ -47,7 +47,7 @@ test "a new password ends the old one and its sessions" {
   })
 }
 
-test "an instructor resets a student's password, but not the first instructor's" {
+test "an instructor resets a student's password, but not the head's" {
   with_server(() => {
     prof = helpers.log_in("prof")
     (ann, assistant) = (enroll(prof, "ann"), enroll(prof, "assistant", "instructor"))
@@ -63,7 +63,7 @@ test "an instructor resets a student's password, but not the first instructor's"
   })
 }
 
-test "the first instructor renews another's expired invitation" {
+test "the head renews another instructor's expired invitation" {
   with_server(() => {
     invitation = helpers.invite(helpers.log_in("prof"), "assistant", "instructor")
     kill()

@@ -37,6 +37,9 @@ claim never uses password_reset.invite_by_hand except [codes.issue]
 claim never uses password_reset.finish except [codes.redeem]
 claim never uses members.set_password except [accounts.reset_password]
 
+// Only a handover at startup can change an account without outranking it.
+claim never uses members.allowed_by_app except [accounts.appoint_head]
+
 fn add_routes(edit router: http.Router<Text>) {
   accounts.add_routes(edit router)
   sites.add_routes(edit router)
@@ -58,7 +61,7 @@ fn main() {
   // Serializable transactions would keep conflicting when a class submits at once.
   var opened = db.open_from_settings(db.all_read_committed())
   opened.migrate<database.Migrations>()
-  with Db = opened { accounts.add_first_instructor() }
+  with Db = opened { accounts.appoint_head() }
 
   cores.each(config.core_count(port), _ => {
     with Db = opened, session.Sessions = session_sql.in_db() {
