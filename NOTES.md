@@ -18,7 +18,8 @@ None.
    table of means agrees with the routes.
 9. However slow my searches and means are, they hold one database connection at a time.
 10. Once an instructor has been reset, no password, session or unused code that they held gets anyone
-    in. README.md has the one exception, for codes from an older build.
+    in. That leaves out an account that has already been joined with one of their codes, and codes
+    from an older build (README.md).
 11. Only the head can reset an instructor, and nobody can reset the head.
 
 ## Other rules

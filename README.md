@@ -124,13 +124,13 @@ writing JSON and CSV.
   hold. That those are recorded, canceled and refused is only tested.
 - Normalizing a declination always succeeds, and keeps its bearing.
 
-The first two go by the functions that src/access.stet has today for reaching fits, so a new one would
+The first three go by the functions that src/access.stet has today for reaching fits, so a new one would
 need a claim of its own. No proof covers a change to a site's limit or its specimens.
 
 The compiler also checks that only the route for the class's mean calls `access.class_fits`, which is
-what reads classmates' fits for a student. It checks that only src/codes.stet makes a code or accepts
-one, that only the route for a reset can end someone else's password, and that no route skips the
-library's test of rank.
+what reads classmates' fits for a student. It checks that only src/codes.stet calls the library's
+`invite_by_hand` and `finish`, which make and accept codes, that only a reset calls `set_password`,
+and that no route calls `allowed_by_app`, which would skip the test of rank.
 
 **Checked at run time.** An angle's range is checked as it's read and as a mean is rounded. The
 database refuses an angle that's out of range, any change to a saved fit, a change to a locked site's
