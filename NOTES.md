@@ -16,34 +16,46 @@ None.
    fits' ids. After that, they change only the class's mean.
 8. The search `is_latest and not is_over_limit` finds exactly the fits in a student's mean, and the
    table of means agrees with the routes.
-9. However slow my searches and means are, they hold one database connection at a time.
+9. However slow my searches, means and reads of references and marks are, they hold one database
+   connection at a time.
 10. Once an instructor has been reset, no password, session or unused code that they held gets anyone
     in. That leaves out an account that has already been joined with one of their codes, and codes
     from an older build (README.md).
 11. Only the head can reset an instructor, and nobody can reset the head.
+12. Until a site is released, its reference changes nothing that a student is sent. No student is ever
+    sent another's marks.
+13. A mark is neither `missing` nor `over_limit` exactly when its fit is in that student's mean, and
+    the tables of marks and grades agree with the routes.
+14. A reference never changes a student's mean, the class's mean or a search for fits.
+15. Only a locked site that has a reference is released, and a release is for good.
 
 ## Other rules
-- A portal serves one class, and any of its instructors may edit or lock any site.
+- A portal serves one class, and any of its instructors may edit, lock or release any site, and
+  set its reference.
 - Whoever holds an invitation's code can use it, so an instructor who invites or resets a student
-  could sign in as them. That's the one exception to rule 7, and the student would find their code
-  used or their password gone.
+  could sign in as them. That's the one exception to rules 7 and 12, and the student would find
+  their code used or their password gone.
 - The head is the instructor whom the settings added most recently. An earlier head's unused codes
   work until that instructor is reset.
 - A canceled code is refused as a guess is, even after its instructor has joined again. A reset
   that's refused cancels nothing.
 - Inviting someone who has no password, as after a reset, gives them the new invitation's role. A
-  student who becomes an instructor keeps their fits, and their row in those sites' tables of means.
+  student who becomes an instructor keeps their fits, and their rows for those sites in the tables
+  of means, marks and grades.
 - A fit has to name one of its site's specimens, spelled exactly. Sites and specimens can't be
   renamed or removed, and their names have 1 to 100 characters, with no space at either end. None
   may be invisible, or be any space but the ordinary one.
 - A fit can be revised but not withdrawn, and every revision is kept. One that's over the limit is
   saved, and enters the means if the limit is raised.
-- A fit or a lock is dated as it's saved, so a site's times are in the order that its fits count.
+- A fit, a lock or a release is dated as it's saved, so a site's times are in the order that its
+  fits count.
 - Any whole declination is accepted and normalized. An inclination outside -900 to 900, or a
   deviation or a limit outside 0 to 900, is refused.
 - A site has at most 200 specimens, and a student at most 2,000 fits at a site, counting revisions.
-- A request has at most 64 KiB, so a long list of long names may have to be added in parts.
-- A member's searches and means take turns. One that has waited for 20 seconds is refused with 429.
+- A request has at most 64 KiB, so a long list of long names may have to be added in parts. A
+  reference can't be sent in parts, so it may have 512 KiB, which holds 200 of the longest names.
+- A member's searches, means and reads of references and marks take turns. One that has waited for
+  20 seconds is refused with 429.
 - A site has both a class's mean and each student's. A student's has only their fits. The class's
   has, for each specimen, the newest of the fits that enter the students' own means, so whoever
   submits last can replace the whole of it.
@@ -59,3 +71,8 @@ None.
   If such fits are exactly symmetrical, the mean can stay balanced between two of those places.
 - The precision is rounded to one place. It's null for one fit, and for fits that agree exactly.
 - The cone is the paper's α95, which the course teaches. It's at most 1800, which is the whole sphere.
+- A reference can be replaced but not removed, and earlier ones aren't kept. Marks always go by the
+  current one, so a correction after the release changes the marks that students see.
+- A fit for a specimen that the reference leaves out gets no mark, but still counts in the student's
+  mean, and so in `mean_angle`.
+- A fit that's over the limit still has its angle. The site's limit doesn't apply to the reference.
