@@ -49,13 +49,13 @@ data MeanRow is Csv {
 
 fn MeanRow.of(site: Site, student: Text?, fits: [Fit]) -> MeanRow {
   // A row says what a route would, given the same fits.
-  spec reply = mean.of(fits, site.max_deviation)
+  spec reply = mean.of(fits, site.max_deviation).mean.value
   claim (result.status, result.lines, result.planes) == (reply.status, reply.lines, reply.planes)
   claim (result.declination, result.inclination) == (reply.declination, reply.inclination)
   claim identical(result.precision, reply.precision) and result.cone == reply.cone
 
-  Mean { status, lines, planes, declination, inclination, precision, cone, fit_ids: _ } =
-    mean.of(fits, site.max_deviation)
+  Mean { status, lines, planes, declination, inclination, precision, cone } =
+    mean.of(fits, site.max_deviation).mean.value
   (name, is_locked) = (site.name, site.locked_at is not none)
   MeanRow {
     site: name,

@@ -1,5 +1,6 @@
 // The mean of lines and great circles, by McFadden and McElhinny (1988), "The combined analysis of
 // remagnetization circles and direct observations in palaeomagnetism".
+import format
 import json { Json }
 import ./angles { Declination, Deviation, Direction, Inclination, Vector }
 import ./selection { Fit, Kind }
@@ -23,10 +24,12 @@ pub data Mean {
   inclination: Inclination? = none,
   precision: F64? = none,  // Fisher's k
   cone: Cone? = none,
-  fit_ids: List<Int>,
 }
 
 pub Mean is Json { writes_null = true }
+
+// A mean of students' fits, with the ids of those that entered it.
+pub data Listed is Json { mean: format.Flat<Mean>, fit_ids: List<Int> }
 
 const max_rounds = 100_000
 
@@ -37,41 +40,51 @@ const stillness = 1e-10
 const negligible = 1e-9
 
 // `submitted` may have any fits of one site, including those that were replaced.
-pub fn of(submitted: [Fit], limit: Deviation) -> Mean {
+pub fn of(submitted: [Fit], limit: Deviation) -> Listed {
   spec entered = selection.select(submitted, limit)
+  spec mean = result.mean.value
   claim result.fit_ids == entered.map(fit => fit.id).sorted()
-  claim result.lines == entered.count(fit => fit.kind == :line)
-  claim result.planes == entered.count(fit => fit.kind == :plane)
-  claim (result.status == :no_lines) == not entered.any(fit => fit.kind == :line)
-  claim (result.cone is not none)
-    == (result.status == :found and entered.size >= 3 and entered.any(fit => fit.kind == :line))
+  claim mean.lines == entered.count(fit => fit.kind == :line)
+  claim mean.planes == entered.count(fit => fit.kind == :plane)
+  claim (mean.status == :no_lines) == not entered.any(fit => fit.kind == :line)
+  claim (mean.cone is not none)
+    == (mean.status == :found and entered.size >= 3 and entered.any(fit => fit.kind == :line))
 
   // The list's order says nothing about the fits that were left out.
   claim result.fit_ids.is_sorted()
 
   // Nobody is shown a confidence that rests on too little.
-  claim if result.cone is not none { result.fit_ids.size >= 3 and result.lines >= 1 }
+  claim if mean.cone is not none { result.fit_ids.size >= 3 and mean.lines >= 1 }
 
-  claim (result.declination is not none) == (result.status == :found)
-  claim (result.inclination is not none) == (result.status == :found)
+  claim (mean.declination is not none) == (mean.status == :found)
+  claim (mean.inclination is not none) == (mean.status == :found)
 
   // The status and the numbers come from the fits that entered, and from no others.
   spec line_vectors =
     entered.filter(fit => fit.kind == :line).map(fit => fit.direction.unit_vector())
   spec pole_vectors =
     entered.filter(fit => fit.kind == :plane).map(fit => fit.direction.unit_vector())
-  claim if result.lines >= 1 { result.reports(line_vectors, pole_vectors) }
-  claim if result.status != :found { result.precision is none }
+  claim if mean.lines >= 1 { mean.reports(line_vectors, pole_vectors) }
+  claim if mean.status != :found { mean.precision is none }
 
   fits = selection.select(submitted, limit)
-  (lines, poles) = (vectors_of(fits, :line), vectors_of(fits, :plane))
-  counted = Mean {
-    status: :no_lines,
-    lines: lines.size,
-    planes: poles.size,
+  Listed {
+    mean: format.Flat(combine(vectors_of(fits, :line), vectors_of(fits, :plane))),
     fit_ids: fits.map(fit => fit.id).sorted(),
   }
+}
 
+// Takes the unit vectors of the lines, and of the planes' poles.
+pub fn combine(lines: [Vector], poles: [Vector]) -> Mean {
+  claim result.lines == lines.size and result.planes == poles.size
+  claim (result.status == :no_lines) == lines.is_empty()
+  claim (result.cone is not none) == (result.status == :found and lines.size + poles.size >= 3)
+  claim (result.declination is not none) == (result.status == :found)
+  claim (result.inclination is not none) == (result.status == :found)
+  claim if lines.size >= 1 { result.reports(lines, poles) }
+  claim if result.status != :found { result.precision is none }
+
+  counted = Mean { status: :no_lines, lines: lines.size, planes: poles.size }
   if lines.is_empty() { return counted }
 
   points = settle(sum(lines), poles) catch e {
@@ -93,7 +106,7 @@ pub fn of(submitted: [Fit], limit: Deviation) -> Mean {
     declination: direction.declination,
     inclination: direction.inclination,
     precision: scatter.precision().map(k => k.round_to(1)),
-    cone: if fits.size >= 3 { scatter.cone() } else { none },
+    cone: if all.size >= 3 { scatter.cone() } else { none },
   }
 }
 

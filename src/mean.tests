@@ -10,7 +10,7 @@ fn mean_of(lines: [Pair], poles: [Pair] = []) -> Mean {
     fits.push(Fit { id: at, student_id: "ann", specimen_id: at, kind, direction, deviation: 10 })
   }
 
-  of(fits, 50)
+  of(fits, 50).mean.value
 }
 
 fn Mean.numbers(self) -> (Int?, Int?, F64?, Int?) {

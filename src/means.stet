@@ -4,7 +4,7 @@ import server/db { Tx }
 import server/http { MaybeStaff, Request }
 import server/verbs { Verbs }
 import ./access
-import ./mean { Mean }
+import ./mean
 import ./selection { Fit }
 import ./sites { Site }
 import ./turns
@@ -17,7 +17,7 @@ pub fn add_routes(edit router: http.Router<Text>) {
   })
 }
 
-fn class_mean(user: MaybeStaff<Text>, request: Request, id: Int) -> Mean {
+fn class_mean(user: MaybeStaff<Text>, request: Request, id: Int) -> mean.Listed {
   // A student is only sent the mean of a site that this request has read as locked.
   claim if succeeds and user.staff is none {
     last sites.find(_, id) returned site and site.locked_at is not none
@@ -34,7 +34,7 @@ fn class_mean(user: MaybeStaff<Text>, request: Request, id: Int) -> Mean {
   })
 }
 
-fn student_mean(user: MaybeStaff<Text>, request: Request, id: Int, student_id: Str) -> Mean {
+fn student_mean(user: MaybeStaff<Text>, request: Request, id: Int, student_id: Str) -> mean.Listed {
   turns.read(user.caller.id, () => {
     (site, fits) = db.snapshot(tx => {
       rows = access.student_fits(edit tx, user, student_id)
