@@ -86,6 +86,38 @@ pub fn specimens_to_edit(_: Staff<Text>) -> sql.Writable<Specimens, sql.Everyone
   Specimens.rows()
 }
 
+pub type References {}
+
+References is tables.Shared {
+  name = "reference"
+  fixed = ["site_id"]
+}
+
+pub type ReferenceFits {}
+
+ReferenceFits is tables.Shared {
+  name = "reference_fit"
+  fixed = ["site_id"]
+}
+
+pub fn references_to_edit(_: Staff<Text>) -> sql.Writable<References, sql.Everyone> {
+  References.rows()
+}
+
+pub fn reference_fits_to_edit(_: Staff<Text>) -> sql.Writable<ReferenceFits, sql.Everyone> {
+  ReferenceFits.rows()
+}
+
+// One site's reference.
+pub data ReferenceRows { reference: sql.Rows<References>, fits: sql.Rows<ReferenceFits> }
+
+pub fn reference_of(_: Staff<Text>, site: Site) -> ReferenceRows {
+  ReferenceRows {
+    reference: References.rows().where("site_id = {site.id}").read_only(),
+    fits: ReferenceFits.rows().where("site_id = {site.id}").read_only(),
+  }
+}
+
 pub type Fits {}
 
 Fits is tables.OfMember {

@@ -87,5 +87,21 @@ pub Migrations is db.Schema {
         create index on code (holder_id)
         """,
     ).block_rollback(),
+    db.step(
+      "create_reference",
+      """
+        create table reference (
+          site_id bigint primary key references site,
+          tolerance integer not null check (tolerance between 0 and 900));
+        create table reference_fit (
+          site_id bigint not null references reference,
+          specimen_id bigint not null,
+          kind text not null check (kind in ('line', 'plane')),
+          declination integer not null check (declination between 0 and 3599),
+          inclination integer not null check (inclination between -900 and 900),
+          primary key (site_id, specimen_id),
+          foreign key (site_id, specimen_id) references specimen (site_id, id))
+        """,
+    ).ignorable(),
   ]
 }

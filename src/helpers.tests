@@ -77,6 +77,26 @@ pub fn send_fit(
   student.post("/sites/{site}/fits", body.finish())
 }
 
+pub data ReferenceFit is json.Json {
+  specimen: Text,
+  kind: Text,
+  declination: Int,
+  inclination: Int,
+}
+
+pub fn line(specimen: Str, declination: Int, inclination: Int) -> ReferenceFit {
+  ReferenceFit { specimen, kind: "line", declination, inclination }
+}
+
+pub fn plane(specimen: Str, declination: Int, inclination: Int) -> ReferenceFit {
+  ReferenceFit { specimen, kind: "plane", declination, inclination }
+}
+
+pub fn put_reference(by: TestClient, site: Int, tolerance: Int, fits: [ReferenceFit]) -> Reply {
+  body = json.object().put("tolerance", tolerance).put("fits", fits)
+  by.put("/sites/{site}/reference", body.finish())
+}
+
 pub fn ids_in(reply: Reply) -> List<Int> {
   List.filled_by(reply.int_at("items.size"), at => reply.int_at("items.{at}.id"))
 }

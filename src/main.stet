@@ -18,6 +18,7 @@ import ./database
 import ./fits
 import ./grading
 import ./means
+import ./references
 import ./search
 import ./sites
 import ./turns
@@ -45,6 +46,7 @@ fn add_routes(edit router: http.Router<Text>) {
   sites.add_routes(edit router)
   fits.add_routes(edit router)
   means.add_routes(edit router)
+  references.add_routes(edit router)
   search.add_routes(edit router)
   grading.add_routes(edit router)
   router.health("/healthz", () => true)

@@ -5,7 +5,9 @@ import server/access_test { Customer }
 import server/db
 import server/scenarios
 import server/test_db
-import ./helpers { add_site, enroll, id_of, log_in, send_fit, test_keys, with_server }
+import ./helpers {
+  add_site, enroll, id_of, line, log_in, put_reference, send_fit, test_keys, with_server,
+}
 
 with scenarios
 with Keys, keys.KeyChecks = test_keys()
@@ -55,6 +57,7 @@ fn set_up_student(name: Str) -> Customer {
   (student, site) =
     (enroll(prof, name), add_site(prof, "Site {prof.get("/sites").int_at("items.size")}"))
   for specimen in ["a", "b"] { _ = send_fit(student, site, specimen, 100, 400) }
+  _ = put_reference(prof, site, 50, [line("a", 100, 500)])
   _ = student.get("/sites/{site}/means/{id_of(name)}")
   _ = student.get("/fits?after={student.get("/fits?limit=1").text_at("next")}")
   _ = student.get("/fits?filter=is_latest&sort=-id")
@@ -68,6 +71,7 @@ fn set_up_student(name: Str) -> Customer {
       "/sites/:id/specimens",
       "/sites/:id/limit",
       "/sites/:id/lock",
+      "/sites/:id/reference",
       "/fits.csv",
       "/means.csv",
     ],

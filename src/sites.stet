@@ -33,13 +33,17 @@ pub data Site { id: Id<Sites>, name: Text, max_deviation: Deviation, locked_at: 
 pub Site is Json { writes_null = true }
 pub Site is Row
 
-data Specimen is Json, Row { id: Id<Specimens>, name: Text }
+pub data Specimen is Json, Row { id: Id<Specimens>, name: Text }
 data SiteView is Json { site: format.Flat<Site>, specimens: List<Specimen> }
 
-fn view(edit tx: Tx, take site: Site) -> SiteView {
-  specimens = tx.all<Specimen>(
+pub fn specimens_of(edit tx: Tx, site: Site) -> List<Specimen> {
+  tx.all<Specimen>(
     "select id, name from {access.specimens()} where site_id = {site.id} order by id"
   )
+}
+
+fn view(edit tx: Tx, take site: Site) -> SiteView {
+  specimens = specimens_of(edit tx, site)
   SiteView { site: format.Flat(site), specimens }
 }
 
@@ -62,7 +66,7 @@ pub fn hold_open(edit tx: Tx, id: Int) {
   find(edit tx, id).check_open()
 }
 
-fn find_to_change(edit tx: Tx, instructor: Staff<Text>, id: Int) -> Site {
+pub fn find_to_change(edit tx: Tx, instructor: Staff<Text>, id: Int) -> Site {
   error.found(tx.find_for_update<Site>(access.sites_to_edit(instructor), id))
 }
 

@@ -1,0 +1,134 @@
+// An instructor's own interpretation of a site, which students' fits are marked against. It's kept
+// apart from their fits, so it can't enter a mean or a search, or take one of their ids.
+import error
+import format
+import json { Json }
+import sql { Row }
+import server/db { Tx }
+import server/http { Request, Staff }
+import server/row_ids
+import server/verbs { Verbs }
+import ./access { ReferenceRows }
+import ./angles { Direction, Inclination }
+import ./mean { Mean }
+import ./selection { Kind }
+import ./sites
+import ./turns
+
+pub fn add_routes(edit router: http.Router<Text>) {
+  // A mean of many planes can be slow to settle.
+  router.with(http.Options { cpu: 10s }, group => {
+    group.read("GET /sites/:id/reference", show_reference)
+  })
+
+  // A reference is sent whole. 200 of the longest names take 260 KB, if each character is escaped.
+  router.with(http.Options { cpu: 10s, max_body: 512 << 10 }, group => {
+    group.change("PUT /sites/:id/reference", set_reference)
+  })
+}
+
+// How far a fit may be from the reference's and still match, in tenths of a degree.
+pub type Tolerance = Int where 0 <= it <= 900
+
+pub data ReferenceFit is Row {
+  specimen_id: Int,
+  specimen: Text,
+  kind: Kind,
+  direction: Direction,  // A line's own direction, or a plane's pole.
+}
+
+// The fits are in the order of the site's specimens.
+pub data Reference { tolerance: Tolerance, fits: List<ReferenceFit> }
+
+pub fn Reference.mean(self) -> Mean { mean.combine(@vectors_of(:line), @vectors_of(:plane)) }
+
+fn Reference.vectors_of(self, kind: Kind) -> List<angles.Vector> {
+  @fits.filter(fit => fit.kind == kind).map(fit => fit.direction.unit_vector())
+}
+
+// `tx` has to be a snapshot or hold the site's turn, or this may mix two references.
+pub fn find(edit tx: Tx, rows: ReferenceRows) -> Reference? {
+  tolerance = try tx.one<Tolerance>("select tolerance from {rows.reference}")
+  fits = tx.all<ReferenceFit>("""
+    select fit.specimen_id, specimen.name as specimen, fit.kind, fit.declination, fit.inclination
+    from {rows.fits} fit join {access.specimens()} specimen on specimen.id = fit.specimen_id
+    order by fit.specimen_id
+    """)
+  Reference { tolerance, fits }
+}
+
+pub fn find_or_404(edit tx: Tx, rows: ReferenceRows) -> Reference {
+  find(edit tx, rows) else fail error.new(404, "the site has no reference", code: "no_reference")
+}
+
+data FitView is Json { specimen: Text, kind: Kind, direction: format.Flat<Direction> }
+
+// Specimens are never removed, so a repeated request can always be shown their names.
+FitView is row_ids.Searchable { skip specimen }
+
+data ReferenceView is Json { tolerance: Tolerance, fits: List<FitView>, mean: Mean }
+
+fn Reference.view(self) -> ReferenceView {
+  fits = @fits.map(fit => {
+    FitView { specimen: fit.specimen, kind: fit.kind, direction: format.Flat(fit.direction) }
+  })
+
+  ReferenceView { tolerance: @tolerance, fits, mean: @mean() }
+}
+
+fn show_reference(instructor: Staff<Text>, request: Request, id: Int) -> ReferenceView {
+  turns.read(instructor.id, () => {
+    reference = db.snapshot(tx => {
+      site = sites.find(edit tx, id)
+      find_or_404(edit tx, access.reference_of(instructor, site))
+    })
+
+    request.compute(() => reference.view())
+  })
+}
+
+data NewFit is Json { specimen: Text, kind: Kind, declination: Int, inclination: Inclination }
+type NewFits = List<NewFit> where not it.is_empty(), "must have at least one fit"
+data NewReference is Json { tolerance: Tolerance, fits: NewFits }
+
+data FitRow is Row { site_id: Int, specimen_id: Int, kind: Kind, direction: Direction }
+
+// This works on a locked site too, since no mean depends on a reference.
+fn set_reference(
+  instructor: Staff<Text>,
+  edit tx: Tx,
+  id: Int,
+  new: NewReference,
+) -> ReferenceView {
+  site = sites.find_to_change(edit tx, instructor, id)
+  rows = rows_for(edit tx, site, new.fits)
+  tx.execute("""
+    insert into {access.references_to_edit(instructor)} (site_id, tolerance)
+    values ({id}, {new.tolerance})
+    on conflict (site_id) do update set tolerance = excluded.tolerance
+    """)
+
+  fits = access.reference_fits_to_edit(instructor)
+  tx.execute("delete from {fits} where site_id = {id}")
+  _ = tx.insert_all(fits, rows)
+  find_or_404(edit tx, access.reference_of(instructor, site)).view()
+}
+
+// Fails with 400 unless each fit is for a different one of the site's specimens.
+fn rows_for(edit tx: Tx, site: sites.Site, fits: [NewFit]) -> List<FitRow> {
+  ids = Map.of(sites.specimens_of(edit tx, site), specimen => (specimen.name, specimen.id.value))
+  var seen = Set<Int>(), rows = List<FitRow>()
+  for fit in fits {
+    specimen_id = ids.get(fit.specimen)
+      else fail error.bad_request("the site has no such specimen", code: "unknown_specimen")
+    if not seen.add(specimen_id) {
+      fail error.bad_request("a specimen is listed twice", code: "repeated_specimen")
+    }
+
+    declination = angles.normalize_declination(fit.declination)
+    direction = Direction { declination, inclination: fit.inclination }
+    rows.push(FitRow { site_id: site.id.value, specimen_id, kind: fit.kind, direction })
+  }
+
+  rows
+}

@@ -1,0 +1,109 @@
+import keys
+import tasks
+import server/scenarios
+import ./helpers {
+  add_site, enroll, id_of, line, log_in, plane, send_fit, put_reference, test_keys, with_server,
+}
+
+with scenarios
+with Keys, keys.KeyChecks = test_keys()
+
+test "a reference is listed in the order of the site's specimens, with the mean that its fits give" {
+  with_server(() => {
+    prof = log_in("prof")
+    ann = enroll(prof, "ann")
+    site =
+      prof.post("/sites", `{"name":"B","max_deviation":0,"specimens":["c","a","b"]}`).int_at("id")
+    path = "/sites/{site}/reference"
+    expect prof.get(path).status() == 404 and prof.get(path).text_at("code") == "no_reference"
+
+    fits = [plane("a", 4500, 50), plane("b", 2300, 400), line("c", -1750, -400)]
+    reply = put_reference(prof, site, 900, fits)
+    mean = `{"status":"found","lines":1,"planes":2,"declination":1808,"inclination":-391,`
+      + `"precision":248.3,"cone":130`
+    expect reply.status() == 200 and prof.get(path).body == reply.body
+    expect reply.body
+      == `{"tolerance":900,"fits":[`
+        + `{"specimen":"c","kind":"line","declination":1850,"inclination":-400},`
+        + `{"specimen":"a","kind":"plane","declination":900,"inclination":50},`
+        + `{"specimen":"b","kind":"plane","declination":2300,"inclination":400}],"mean":`
+        + mean
+        + "}}"
+
+    for fit in fits {
+      _ = send_fit(ann, site, fit.specimen, fit.declination, fit.inclination, 0, fit.kind)
+    }
+
+    expect ann.get("/sites/{site}/means/{id_of("ann")}").body == mean + `,"fit_ids":[1,2,3]}`
+  })
+}
+
+test "a reference is replaced whole, even after the lock, and other sites keep theirs" {
+  with_server(() => {
+    prof = log_in("prof")
+    (flow, dike) = (add_site(prof, "Flow 1"), add_site(prof, "Dike"))
+    for_dike = put_reference(prof, dike, 20, [line("a", 0, 0)])
+    _ = put_reference(prof, flow, 50, [line("a", 100, 500), line("b", 0, 520)])
+    _ = prof.post("/sites/{flow}/lock", "")
+
+    reply = put_reference(enroll(prof, "ta", "instructor"), flow, 0, [plane("b", 1000, 0)])
+    expect reply.int_at("tolerance") == 0 and reply.int_at("fits.size") == 1
+    expect reply.text_at("mean.status") == "no_lines"
+    expect prof.get("/sites/{flow}/reference").body == reply.body
+    expect prof.get("/sites/{dike}/reference").body == for_dike.body
+  })
+}
+
+test "a bad reference changes nothing" {
+  with_server(() => {
+    prof = log_in("prof")
+    (ann, site) = (enroll(prof, "ann"), add_site(prof, "Flow 1"))
+    _ = prof.post("/sites/{add_site(prof, "Dike")}/specimens", `{"specimens":["z"]}`)
+    (path, good) = ("/sites/{site}/reference", line("b", 0, 0))
+    saved = put_reference(prof, site, 50, [line("a", 100, 500)])
+
+    for name in ["z", "A", "a ", "", "\u{0}"] {
+      expect put_reference(prof, site, 9, [good, line(name, 0, 0)]).text_at("code")
+        == "unknown_specimen"
+    }
+
+    for bad in [plane("b", 0, 0), line("a", 0, 901), line("a", 0, -901)] {
+      expect put_reference(prof, site, 9, [good, bad]).status() == 400
+    }
+
+    for tolerance in [-1, 901] {
+      expect put_reference(prof, site, tolerance, [good]).status() == 400
+    }
+
+    expect put_reference(prof, site, 9, []).status() == 400
+    fit = `{"specimen":"a","kind":"line","declination":0,"inclination":0,"deviation":10}`
+    expect prof.put(path, `{"tolerance":9,"fits":[` + fit + "]}").status() == 400
+
+    expect put_reference(ann, site, 9, [good]).status() == 403
+    for reply in [put_reference(prof, 99, 9, [good]), prof.get("/sites/99/reference")] {
+      expect reply.status() == 404 and reply.body == prof.get("/sites/99").body
+    }
+
+    expect prof.get(path).body == saved.body
+  })
+}
+
+test "references that are set at once are never mixed, for a reader or in the end" {
+  with_server(() => {
+    prof = log_in("prof")
+    (ta, site) = (enroll(prof, "ta", "instructor"), add_site(prof, "Flow 1"))
+    first = put_reference(prof, site, 10, [line("a", 10, 0)])
+    (second, third, meanwhile) = simulate(
+      only: [],
+      () => tasks.all(
+        () => put_reference(prof, site, 20, [line("a", 20, 0), line("b", 20, 0)]),
+        () => put_reference(ta, site, 30, [line("c", 30, 0)]),
+        () => prof.get("/sites/{site}/reference"),
+      ),
+    )
+
+    expect (second.int_at("fits.size"), third.int_at("fits.size")) == (2, 1)
+    expect [first.body, second.body, third.body].has(meanwhile.body)
+    expect [second.body, third.body].has(prof.get("/sites/{site}/reference").body)
+  })
+}
