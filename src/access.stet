@@ -111,7 +111,18 @@ pub fn reference_fits_to_edit(_: Staff<Text>) -> sql.Writable<ReferenceFits, sql
 // One site's reference.
 pub data ReferenceRows { reference: sql.Rows<References>, fits: sql.Rows<ReferenceFits> }
 
-pub fn reference_of(_: Staff<Text>, site: Site) -> ReferenceRows {
+pub fn reference_of(_: Staff<Text>, site: Site) -> ReferenceRows { reference_rows(site) }
+
+// A student gets 403 until the site is released, whether or not it has a reference.
+pub fn visible_reference(user: MaybeStaff<Text>, site: Site) -> ReferenceRows {
+  if user.staff is none and site.released_at is none {
+    fail error.forbidden("this is shown once the site is released", code: "not_released")
+  }
+
+  reference_rows(site)
+}
+
+fn reference_rows(site: Site) -> ReferenceRows {
   ReferenceRows {
     reference: References.rows().where("site_id = {site.id}").read_only(),
     fits: ReferenceFits.rows().where("site_id = {site.id}").read_only(),

@@ -103,5 +103,24 @@ pub Migrations is db.Schema {
           foreign key (site_id, specimen_id) references specimen (site_id, id))
         """,
     ).ignorable(),
+    db.step(
+      "add_site_released_at",
+      """
+        alter table site add released_at timestamptz,
+          add check (released_at is null or locked_at is not null)
+        """,
+    ).ignorable(),
+
+    // A locked site's row has one change left, which is its release. This has to name every column.
+    db_rules.on_update(
+      "locked_site_is_only_released",
+      "site",
+      """
+        old.locked_at is null or (old.released_at is null
+          and new.id = old.id and new.name = old.name
+          and new.max_deviation = old.max_deviation and new.locked_at = old.locked_at)
+        """,
+    ).ignorable(),
+    db_rules.drop("locked_site_is_final").ignorable(),
   ]
 }

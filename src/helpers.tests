@@ -14,8 +14,9 @@ import ./main
 // The test database accepts any client, so its password is empty.
 pub fn test_keys() -> FakeKeys { FakeKeys.with_keys([("DATABASE_URL", "".bytes)]) }
 
+pub const settings: [Str] = ["INSTRUCTOR_NAME=prof", "INSTRUCTOR_PASSWORD=prof's password"]
+
 pub fn with_server(scene: fn()) {
-  settings: [Str] = ["INSTRUCTOR_NAME=prof", "INSTRUCTOR_PASSWORD=prof's password"]
   test_db.run(main.main, database.Migrations.steps, settings: settings, scene)
 }
 
@@ -96,6 +97,12 @@ pub fn put_reference(by: TestClient, site: Int, tolerance: Int, fits: [Reference
   body = json.object().put("tolerance", tolerance).put("fits", fits)
   by.put("/sites/{site}/reference", body.finish())
 }
+
+pub fn lock_and_release(prof: TestClient, site: Int) {
+  for step in ["lock", "release"] { expect prof.post("/sites/{site}/{step}", "").status() == 200 }
+}
+
+pub fn refusal_in(reply: Reply) -> Text { "{reply.status()} {reply.text_at("code")}" }
 
 pub fn ids_in(reply: Reply) -> List<Int> {
   List.filled_by(reply.int_at("items.size"), at => reply.int_at("items.{at}.id"))

@@ -6,7 +6,8 @@ import server/db
 import server/scenarios
 import server/test_db
 import ./helpers {
-  add_site, enroll, id_of, line, log_in, put_reference, send_fit, test_keys, with_server,
+  add_site, enroll, id_of, line, lock_and_release, log_in, put_reference, send_fit, test_keys,
+  with_server,
 }
 
 with scenarios
@@ -35,11 +36,35 @@ test "the database itself keeps fits in range and final, and locked sites as the
     expect is_refused(revise(3600, 0)) and is_refused(revise(-1, 0)) and is_refused(revise(0, 901))
     expect is_refused("update fit set deviation = 0") and is_refused("delete from fit")
     expect not is_refused("update site set max_deviation = 60")
+    expect is_refused("update site set released_at = now()")
 
     _ = prof.post("/sites/{site}/lock", "")
     expect is_refused(revise(0, 0))
     expect is_refused("update site set max_deviation = 70")
     expect is_refused("update site set locked_at = null")
+    expect is_refused("update site set name = 'Dike'")
+    expect is_refused("update site set released_at = now(), max_deviation = 70")
+
+    expect not is_refused("update site set released_at = now()")
+    expect is_refused("update site set released_at = null")
+    expect is_refused("update site set released_at = released_at + interval '1 day'")
+    expect is_refused("update site set max_deviation = 70")
+  })
+}
+
+test "a site that was locked before there were references can be released" {
+  older = database.Migrations.steps[..16]  // The last of these is create_code.
+  inserts: [Sql] = [
+    "insert into site (name, max_deviation, locked_at) values ('Flow 1', 50, now())",
+    "insert into specimen (site_id, name) values (1, 'a')",
+  ]
+  test_db.run(main, older, settings: helpers.settings, inserts: inserts, () => {
+    prof = log_in("prof")
+    (ann, before) = (enroll(prof, "ann"), prof.get("/sites/1"))
+    expect before.json_at("released_at") == "null"
+    reference = put_reference(prof, 1, 50, [line("a", 100, 500)])
+    expect prof.post("/sites/1/release", "").text_at("locked_at") == before.text_at("locked_at")
+    expect ann.get("/sites/1/reference").body == reference.body
   })
 }
 
@@ -58,6 +83,10 @@ fn set_up_student(name: Str) -> Customer {
     (enroll(prof, name), add_site(prof, "Site {prof.get("/sites").int_at("items.size")}"))
   for specimen in ["a", "b"] { _ = send_fit(student, site, specimen, 100, 400) }
   _ = put_reference(prof, site, 50, [line("a", 100, 500)])
+  released = add_site(prof, "Released {site}")
+  _ = put_reference(prof, released, 50, [line("a", 100, 500)])
+  lock_and_release(prof, released)
+  _ = student.get("/sites/{released}/reference")
   _ = student.get("/sites/{site}/means/{id_of(name)}")
   _ = student.get("/fits?after={student.get("/fits?limit=1").text_at("next")}")
   _ = student.get("/fits?filter=is_latest&sort=-id")
@@ -71,7 +100,8 @@ fn set_up_student(name: Str) -> Customer {
       "/sites/:id/specimens",
       "/sites/:id/limit",
       "/sites/:id/lock",
-      "/sites/:id/reference",
+      "PUT /sites/:id/reference",
+      "/sites/:id/release",
       "/fits.csv",
       "/means.csv",
     ],
@@ -85,6 +115,7 @@ test "each route keeps students apart" {
     :shared("GET /sites"),
     :shared("GET /sites/:id"),
     :shared("GET /sites/:id/mean"),
+    :shared("GET /sites/:id/reference"),
     :shared_input("POST /join", "code"),
     :shared_input("POST /sites/:id/fits", "id"),
     :shared_input("GET /sites/:id/means/:student_id", "id"),

@@ -5,17 +5,19 @@ import format
 import json { Json }
 import sql { Row }
 import server/db { Tx }
-import server/http { Request, Staff }
+import server/http { MaybeStaff, Request, Staff }
 import server/row_ids
 import server/verbs { Verbs }
 import ./access { ReferenceRows }
 import ./angles { Direction, Inclination }
 import ./mean { Mean }
 import ./selection { Kind }
-import ./sites
+import ./sites { Site }
 import ./turns
 
 pub fn add_routes(edit router: http.Router<Text>) {
+  router.change("POST /sites/:id/release", release)
+
   // A mean of many planes can be slow to settle.
   router.with(http.Options { cpu: 10s }, group => {
     group.read("GET /sites/:id/reference", show_reference)
@@ -76,11 +78,11 @@ fn Reference.view(self) -> ReferenceView {
   ReferenceView { tolerance: @tolerance, fits, mean: @mean() }
 }
 
-fn show_reference(instructor: Staff<Text>, request: Request, id: Int) -> ReferenceView {
-  turns.read(instructor.id, () => {
+fn show_reference(user: MaybeStaff<Text>, request: Request, id: Int) -> ReferenceView {
+  turns.read(user.caller.id, () => {
     reference = db.snapshot(tx => {
       site = sites.find(edit tx, id)
-      find_or_404(edit tx, access.reference_of(instructor, site))
+      find_or_404(edit tx, access.visible_reference(user, site))
     })
 
     request.compute(() => reference.view())
@@ -115,7 +117,7 @@ fn set_reference(
 }
 
 // Fails with 400 unless each fit is for a different one of the site's specimens.
-fn rows_for(edit tx: Tx, site: sites.Site, fits: [NewFit]) -> List<FitRow> {
+fn rows_for(edit tx: Tx, site: Site, fits: [NewFit]) -> List<FitRow> {
   ids = Map.of(sites.specimens_of(edit tx, site), specimen => (specimen.name, specimen.id.value))
   var seen = Set<Int>(), rows = List<FitRow>()
   for fit in fits {
@@ -131,4 +133,22 @@ fn rows_for(edit tx: Tx, site: sites.Site, fits: [NewFit]) -> List<FitRow> {
   }
 
   rows
+}
+
+// Releasing a site again changes nothing.
+fn release(instructor: Staff<Text>, edit tx: Tx, id: Int) -> Site {
+  site = sites.find_to_change(edit tx, instructor, id)
+  if site.released_at is not none { return site }
+  if site.locked_at is none {
+    fail error.conflict("the site isn't locked", code: "site_open")
+  }
+
+  if find(edit tx, access.reference_of(instructor, site)) is none {
+    fail error.conflict("the site has no reference", code: "no_reference")
+  }
+
+  error.found(tx.execute_one<Site>("""
+    update {access.sites_to_edit(instructor)} set released_at = clock_timestamp()
+    where id = {id} returning *
+    """))
 }

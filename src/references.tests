@@ -1,8 +1,9 @@
 import keys
 import tasks
-import server/scenarios
+import server/scenarios { wait }
 import ./helpers {
-  add_site, enroll, id_of, line, log_in, plane, send_fit, put_reference, test_keys, with_server,
+  add_site, enroll, id_of, line, log_in, plane, send_fit, put_reference, refusal_in, test_keys,
+  with_server,
 }
 
 with scenarios
@@ -15,7 +16,7 @@ test "a reference is listed in the order of the site's specimens, with the mean 
     site =
       prof.post("/sites", `{"name":"B","max_deviation":0,"specimens":["c","a","b"]}`).int_at("id")
     path = "/sites/{site}/reference"
-    expect prof.get(path).status() == 404 and prof.get(path).text_at("code") == "no_reference"
+    expect refusal_in(prof.get(path)) == "404 no_reference"
 
     fits = [plane("a", 4500, 50), plane("b", 2300, 400), line("c", -1750, -400)]
     reply = put_reference(prof, site, 900, fits)
@@ -105,5 +106,64 @@ test "references that are set at once are never mixed, for a reader or in the en
     expect (second.int_at("fits.size"), third.int_at("fits.size")) == (2, 1)
     expect [first.body, second.body, third.body].has(meanwhile.body)
     expect [second.body, third.body].has(prof.get("/sites/{site}/reference").body)
+  })
+}
+
+test "only a locked site with a reference is released, and students then read the current one" {
+  with_server(() => {
+    prof = log_in("prof")
+    (ann, flow, dike) = (enroll(prof, "ann"), add_site(prof, "Flow 1"), add_site(prof, "Dike"))
+    (path, release_path) = ("/sites/{flow}/reference", "/sites/{flow}/release")
+    hidden = ann.get(path)
+    expect refusal_in(hidden) == "403 not_released"
+      and ann.get("/sites/99/reference").status() == 404
+    expect refusal_in(prof.post(release_path, "")) == "409 site_open"
+    _ = prof.post("/sites/{flow}/lock", "")
+    expect refusal_in(prof.post(release_path, "")) == "409 no_reference"
+
+    for site in [flow, dike] { _ = put_reference(prof, site, 50, [line("a", 100, 500)]) }
+    expect refusal_in(prof.post("/sites/{dike}/release", "")) == "409 site_open"
+    expect ann.post(release_path, "").status() == 403
+    expect prof.post("/sites/99/release", "").status() == 404
+    expect ann.get(path).body == hidden.body
+    expect ann.get("/sites/{flow}").json_at("released_at") == "null"
+
+    released = prof.post(release_path, "")
+    wait(1m)
+    for step in ["release", "lock"] {
+      expect prof.post("/sites/{flow}/{step}", "").body == released.body
+    }
+
+    expect ann.get("/sites").text_at("items.0.released_at") == released.text_at("released_at")
+    corrected = put_reference(prof, flow, 20, [plane("b", 0, 0)])
+    expect ann.get(path).body == corrected.body
+    expect ann.get("/sites/{dike}/reference").body == hidden.body
+  })
+}
+
+test "releases that race one another and the lock all give one time, or find the site open" {
+  with_server(() => {
+    prof = log_in("prof")
+    site = add_site(prof, "Flow 1")
+    _ = put_reference(prof, site, 50, [line("a", 100, 500)])
+    (lock, first, second) = simulate(
+      only: [],
+      () => tasks.all(
+        () => prof.post("/sites/{site}/lock", ""),
+        () => prof.post("/sites/{site}/release", ""),
+        () => prof.post("/sites/{site}/release", ""),
+      ),
+    )
+
+    released_at = prof.get("/sites/{site}").json_at("released_at")
+    expect lock.status() == 200
+    expect (released_at != "null") == (first.status() == 200 or second.status() == 200)
+    for reply in [first, second] {
+      if reply.status() == 200 {
+        expect reply.json_at("released_at") == released_at
+      } else {
+        expect refusal_in(reply) == "409 site_open"
+      }
+    }
   })
 }

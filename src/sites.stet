@@ -29,7 +29,14 @@ type Name = Text
   where 1 <= it.char_count() <= 100 and account.is_visible_name(it),
     "must have 1 to 100 characters, with no space at either end and none that's invisible"
 
-pub data Site { id: Id<Sites>, name: Text, max_deviation: Deviation, locked_at: Moment? }
+pub data Site {
+  id: Id<Sites>,
+  name: Text,
+  max_deviation: Deviation,
+  locked_at: Moment?,
+  released_at: Moment?,  // From then on, students may read its reference and their own marks.
+}
+
 pub Site is Json { writes_null = true }
 pub Site is Row
 
