@@ -12,6 +12,9 @@ pub type Inclination = Int where -900 <= it <= 900
 // A fit's maximum angular deviation, or a site's limit on that.
 pub type Deviation = Int where 0 <= it <= 900
 
+// How far apart two directions are.
+pub type Angle = Int where 0 <= it <= 1800
+
 pub data Direction is Json, Row { declination: Declination, inclination: Inclination }
 
 // x is north, y is east and z is down.
@@ -48,4 +51,11 @@ pub fn Direction.of(vector: Vector) -> Direction {
   bearing = to_tenths(vector.y.atan2(vector.x), -1800, 1800)
     else panic("a finite vector is within half a turn of north")
   Direction { declination: normalize_declination(bearing), inclination }
+}
+
+pub fn Direction.angle_to(self, other: Direction) -> Angle {
+  // An arc cosine would fail where rounding error takes the dot product past 1.
+  (a, b) = (@unit_vector(), other.unit_vector())
+  to_tenths(a.cross(b).length().atan2(a.dot(b)), 0, 1800)
+    else panic("two directions are at most half a turn apart")
 }

@@ -28,6 +28,10 @@ pub data Mean {
 
 pub Mean is Json { writes_null = true }
 
+pub fn Mean.direction(self) -> Direction? {
+  Direction { declination: try @declination, inclination: try @inclination }
+}
+
 // A mean of students' fits, with the ids of those that entered it.
 pub data Listed is Json { mean: format.Flat<Mean>, fit_ids: List<Int> }
 

@@ -106,7 +106,7 @@ fn latest_fits(fits: [Fit]) -> List<Fit> {
 // A fit and its revisions share this.
 fn Fit.series(self) -> (Text, Int) { (@student_id, @specimen_id) }
 
-fn newest_by_specimen(fits: [Fit]) -> Map<Int, Fit> {
+pub fn newest_by_specimen(fits: [Fit]) -> Map<Int, Fit> {
   claim every specimen_id, fit in result { fit.specimen_id == specimen_id and fits.has(fit) }
   claim every fit in fits {
     result.get(fit.specimen_id) is some(newest) and newest.id >= fit.id
