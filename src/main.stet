@@ -17,6 +17,7 @@ import ./codes
 import ./database
 import ./fits
 import ./grading
+import ./marks
 import ./means
 import ./references
 import ./search
@@ -47,6 +48,7 @@ fn add_routes(edit router: http.Router<Text>) {
   fits.add_routes(edit router)
   means.add_routes(edit router)
   references.add_routes(edit router)
+  marks.add_routes(edit router)
   search.add_routes(edit router)
   grading.add_routes(edit router)
   router.health("/healthz", () => true)

@@ -84,9 +84,11 @@ fn set_up_student(name: Str) -> Customer {
   for specimen in ["a", "b"] { _ = send_fit(student, site, specimen, 100, 400) }
   _ = put_reference(prof, site, 50, [line("a", 100, 500)])
   released = add_site(prof, "Released {site}")
+  _ = send_fit(student, released, "a", 100, 400)
   _ = put_reference(prof, released, 50, [line("a", 100, 500)])
   lock_and_release(prof, released)
   _ = student.get("/sites/{released}/reference")
+  _ = student.get("/sites/{released}/marks/{id_of(name)}")
   _ = student.get("/sites/{site}/means/{id_of(name)}")
   _ = student.get("/fits?after={student.get("/fits?limit=1").text_at("next")}")
   _ = student.get("/fits?filter=is_latest&sort=-id")
@@ -119,5 +121,6 @@ test "each route keeps students apart" {
     :shared_input("POST /join", "code"),
     :shared_input("POST /sites/:id/fits", "id"),
     :shared_input("GET /sites/:id/means/:student_id", "id"),
+    :shared_input("GET /sites/:id/marks/:student_id", "id"),
   ])
 }

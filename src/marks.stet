@@ -1,0 +1,34 @@
+// Reports a student's marks at a site. They aren't stored, so none can be out of date.
+import server/db
+import server/http { MaybeStaff, Request }
+import server/verbs { Verbs }
+import ./access
+import ./marking { Grade }
+import ./references
+import ./selection { Fit }
+import ./sites
+import ./turns
+
+pub fn add_routes(edit router: http.Router<Text>) {
+  // This reads every revision of the student's fits at the site, and works out two means.
+  router.with(http.Options { cpu: 10s }, group => {
+    group.read("GET /sites/:id/marks/:student_id", student_marks)
+  })
+}
+
+fn student_marks(user: MaybeStaff<Text>, request: Request, id: Int, student_id: Str) -> Grade {
+  turns.read(user.caller.id, () => {
+    (site, reference, fits) = db.snapshot(tx => {
+      // This comes first, so that another's marks are 404 whether or not the site is released.
+      rows = access.student_fits(edit tx, user, student_id)
+      found = sites.find(edit tx, id)
+      (
+        found,
+        references.find_or_404(edit tx, access.visible_reference(user, found)),
+        tx.all<Fit>("select * from {rows} where site_id = {id} order by id"),
+      )
+    })
+
+    request.compute(() => marking.grade(fits, site.max_deviation, reference, reference.mean()))
+  })
+}
