@@ -1,7 +1,8 @@
 import keys
 import server/scenarios
 import ./helpers {
-  add_site, enroll, id_of, invite, log_in, send_fit, table_in, test_keys, with_server,
+  add_site, enroll, id_of, invite, line, log_in, put_reference, send_fit, table_in, test_keys,
+  with_server,
 }
 
 with scenarios
@@ -51,6 +52,24 @@ test "a student who becomes an instructor keeps their row wherever they have fit
       "Flow 1|true||found|1|0|100|400||",
       "Flow 1|true|ann|found|1|0|100|400||",
     ]
+  })
+}
+
+test "the tables of marks and grades have the sites and students that the table of means has" {
+  with_server(() => {
+    prof = log_in("prof")
+    (_, ann, _) = (invite(prof, "bo"), enroll(prof, "ann"), enroll(prof, "ta", "instructor"))
+    (flow, dike, sill) = (add_site(prof, "Flow 1"), add_site(prof, "=Dike"), add_site(prof, "Sill"))
+    for site in [flow, dike] { _ = put_reference(prof, site, 50, [line("a", 0, 0)]) }
+    for site in [flow, sill] { _ = send_fit(ann, site, "a", 1790, 0) }
+    _ = prof.post("/members/{id_of("ann")}/reset", "")
+    _ = invite(prof, "ann", "instructor")
+
+    expect table_in(prof.get("/marks.csv"))[1..]
+      == ["'=Dike|bo|a|||missing", "Flow 1|ann|a|1|1790|reversed", "Flow 1|bo|a|||missing"]
+    expect table_in(prof.get("/grades.csv"))[1..]
+      == ["'=Dike|bo|0|1|", "Flow 1|ann|0|1|1790", "Flow 1|bo|0|1|"]
+    expect table_in(prof.get("/grades.csv?site_id={dike}"))[1..] == ["'=Dike|bo|0|1|"]
   })
 }
 

@@ -106,6 +106,8 @@ fn set_up_student(name: Str) -> Customer {
       "/sites/:id/release",
       "/fits.csv",
       "/means.csv",
+      "/marks.csv",
+      "/grades.csv",
     ],
   }
 }

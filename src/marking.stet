@@ -1,4 +1,5 @@
 // Marks one student's fits at a site against its reference.
+import csv { Csv }
 import json { Json }
 import ./angles { Angle, Deviation }
 import ./mean { Mean }
@@ -7,9 +8,11 @@ import ./selection { Fit }
 
 pub type Verdict = missing | over_limit | other_kind | matched | reversed | off
 pub Verdict is Json { matched as "match" }
+pub Verdict is Csv { matched as "match" }
 
 pub data Mark { specimen: Text, fit_id: Int?, angle: Angle?, verdict: Verdict }
 pub Mark is Json { writes_null = true }
+pub Mark is Csv
 
 pub data Grade { marks: List<Mark>, matches: Size, out_of: Size, mean_angle: Angle? }
 pub Grade is Json { writes_null = true }

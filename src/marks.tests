@@ -3,7 +3,7 @@ import keys
 import server/scenarios { Reply, TestClient, kill, start, wait }
 import ./helpers {
   add_site, enroll, id_of, line, lock_and_release, log_in, plane, put_reference, refusal_in,
-  send_fit, test_keys, with_server,
+  send_fit, table_in, test_keys, with_server,
 }
 
 with scenarios
@@ -100,6 +100,22 @@ fn Course.mark_bob(self) {
   expect marks_in(raised)[1] == "b 8 25 match" and totals_in(raised) == "1 4 26"
 }
 
+fn Course.download_tables(self) {
+  grades_header: Text = "site|student|matches|out_of|mean_angle"
+  expect table_in(@prof.get("/grades.csv"))
+    == [grades_header, "Flow 1|ann|2|4|66", "Flow 1|bob|1|4|26", "Flow 1|cy|0|4|"]
+
+  marks = table_in(@prof.get("/marks.csv"))
+  expect marks[0] == "site|student|specimen|fit_id|angle|verdict" and marks.size == 1 + 12
+  expect marks[1] == "Flow 1|ann|a|1|50|match" and marks[12] == "Flow 1|cy|d|||missing"
+
+  for (path, header) in [("/grades.csv", grades_header), ("/marks.csv", marks[0])] {
+    expect table_in(@prof.get("{path}?site_id=2")) == [header]
+    expect @prof.get("{path}?site_id=99").status() == 404
+    expect @ann.get(path).status() == 403
+  }
+}
+
 fn Course.lock(self) {
   expect refusal_in(@prof.post("/sites/1/release", "")) == "409 site_open"
   for site in [1, 2] { _ = @prof.post("/sites/{site}/lock", "") }
@@ -136,6 +152,7 @@ test "a site is marked, released and corrected" {
 
     anns_marks = course.mark_ann()
     course.mark_bob()
+    course.download_tables()
     course.lock()
     course.release_and_restart()
     expect read_reference_and_anns_marks(course.ann).map(reply => reply.body)
