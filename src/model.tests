@@ -1,12 +1,15 @@
-// Runs a class on the server and on a plain model of it. After each action, the search, the means'
-// routes and both downloads all have to agree with the model, and so with one another.
+// Runs a class on the server and on a plain model of it. After each action, the search, the routes
+// for means and marks, and the downloads all have to agree with the model, and so with one another.
 import json
 import keys
 import random
 import server/scenarios { Reply, TestClient }
 import ./angles { Deviation, Direction }
-import ./helpers { add_site, enroll, id_of, ids_in, log_in, search, send_fit, table_in }
+import ./helpers {
+  ReferenceFit, add_site, enroll, id_of, ids_in, log_in, refusal_in, search, send_fit, table_in,
+}
 import ./mean
+import ./references { Tolerance }
 import ./selection { Fit, Kind }
 
 with scenarios
@@ -19,11 +22,29 @@ type Specimen = a | b | c
 type Near50 = Int where 49 <= it <= 52
 
 data Work { student: Student, site: Site, specimen: Specimen, kind: Kind, deviation: Near50 }
-type Action = submit(Work) | set_limit(Site, Near50) | lock(Site)
+
+// The kind of fit that a reference has for each specimen, if any.
+data Answers { kinds: [Kind?; 3], tolerance: Tolerance }
+
+type Action =
+  | submit(Work)
+  | set_limit(Site, Near50)
+  | lock(Site)
+  | set_reference(Site, Answers)
+  | release(Site)
+
 type Actions = List<Action> where it.size <= 12
 
 data SavedWork { id: Int, work: Work, direction: Direction, is_replaced: Bool = false }
-data SiteState { id: Int, limit: Deviation = 50, is_locked: Bool = false }
+
+data SiteState {
+  id: Int,
+  limit: Deviation = 50,
+  is_locked: Bool = false,
+  is_released: Bool = false,
+  reference: List<ReferenceFit> = [],
+  tolerance: Tolerance = 0,
+}
 
 type Class {
   prof: TestClient,
@@ -55,7 +76,30 @@ fn Class.act(edit self, action: Action) {
       expect @prof.post("/sites/{site.id}/lock", "").status() == 200
       site.is_locked = true
     }
+    :set_reference(at, answers) => @set_reference(at, answers)
+    :release(at) => {
+      edit site = @sites[Int(at)]
+      site.is_released = site.is_locked and not site.reference.is_empty()
+      expect @prof.post("/sites/{site.id}/release", "").status()
+        == if site.is_released { 200 } else { 409 }
+    }
   }
+}
+
+fn Class.set_reference(edit self, at: Site, answers: Answers) {
+  // Students' fits all point down, so some of them are the reverse of the last two of these.
+  fits = Specimen.all.filter_map(specimen => {
+    kind = try answers.kinds[Int(specimen)]
+    (declination, inclination) = (@saved.size * 311 % 3600, 500 - 600 * Int(specimen))
+    ReferenceFit { specimen: specimen.name, kind: kind.name, declination, inclination }
+  })
+
+  edit site = @sites[Int(at)]
+  reply = helpers.put_reference(@prof, site.id, answers.tolerance, fits.reversed())
+  expect reply.status() == if fits.is_empty() { 400 } else { 200 }
+  if fits.is_empty() { return }
+  site.reference = fits
+  site.tolerance = answers.tolerance
 }
 
 fn Class.submit(edit self, work: Work) {
@@ -139,7 +183,110 @@ fn Class.check_means(self, at: Site) -> List<Text> {
   rows
 }
 
+fn radians(tenths: Int) -> F64 { (F64(tenths) / 10.0).to_radians() }
+
+// By the spherical law of cosines, where the server uses vectors.
+fn cosine(a: Direction, b: Direction) -> F64 {
+  (dip, other_dip) = (radians(a.inclination), radians(b.inclination))
+  turn = radians(a.declination - b.declination)
+  (dip.sin() * other_dip.sin() + dip.cos() * other_dip.cos() * turn.cos()).clamp(-1.0, 1.0)
+}
+
+fn tenths(angle: F64) -> Int {
+  (angle.to_degrees() * 10.0).round().to_int() else panic("an angle")
+}
+
+// Returns the cells for a mark's fit, angle and verdict.
+fn Class.mark(self, at: Site, student: Student, answer: ReferenceFit) -> Text {
+  fit = @saved.last_where(saved => {
+    saved.work.site == at
+      and saved.work.student == student
+      and saved.work.specimen.name == answer.specimen
+  }) else return "||missing"
+
+  direction = Direction { declination: answer.declination, inclination: answer.inclination }
+  nearness = cosine(fit.direction, direction)
+  lines = [fit.work.kind.name, answer.kind].count(kind => kind == "line")
+  angle = tenths([nearness.abs().acos(), nearness.abs().asin(), nearness.acos()][lines])
+  tolerance = @sites[Int(at)].tolerance
+  verdicts: List<(Str, Bool)> = [
+    ("over_limit", @is_over_limit(fit)),
+    ("other_kind", lines == 1),
+    ("match", angle <= tolerance),
+    ("reversed", lines == 2 and angle >= 1800 - tolerance),
+  ]
+  "{fit.id}|{angle}|{verdicts.first_where(verdict => verdict.1)?.0 else "off"}"
+}
+
+fn direction_in(mean_json: Str) -> Direction? { json.try_decode<Direction>(mean_json) }
+
+fn cells_in(reply: Reply, paths: [Text]) -> Text {
+  paths.map(path => reply.json_at(path).replace("null", "").replace(`"`, "")).join("|")
+}
+
+// Checks a student's marks at a site that has a reference, and returns their rows in both tables.
+fn Class.check_grade(self, at: Site, student: Student, reference: Reply) -> (List<Text>, Text) {
+  (site, student_id) = (@sites[Int(at)], @student_ids[Int(student)])
+  reply = @prof.get("/sites/{site.id}/marks/{student_id}")
+  own_mean = @prof.get("/sites/{site.id}/means/{student_id}")
+  in_mean = json.decode<List<Int>>(own_mean.json_at("fit_ids"))
+
+  marks = site.reference.map(answer => "{answer.specimen}|{@mark(at, student, answer)}")
+  expect reply.int_at("marks.size") == marks.size
+  for index, mark in marks {
+    fields = ["specimen", "fit_id", "angle", "verdict"].map(field => "marks.{index}.{field}")
+    expect cells_in(reply, fields) == mark
+    expect in_mean.any(id => reply.json_at(fields[1]) == "{id}")
+      == (reply.text_at(fields[3]) is not ("missing" | "over_limit"))
+  }
+
+  mean_angle = match (direction_in(own_mean.body), direction_in(reference.json_at("mean"))) {
+    (some(a), some(b)) => "{tenths(cosine(a, b).acos())}"
+    else => ""
+  }
+
+  totals = "{marks.count(mark => mark.ends_with("|match"))}|{marks.size}|{mean_angle}"
+  expect cells_in(reply, ["matches", "out_of", "mean_angle"]) == totals
+  prefix = "{at.name}|{student.name}"
+  (marks.map(mark => "{prefix}|{mark}"), "{prefix}|{totals}")
+}
+
+// Once the site is released, a student is sent what an instructor is.
+fn Class.check_shown(self, site: SiteState, student: Student) {
+  for view in ["reference", "marks/{@student_ids[Int(student)]}"] {
+    path = "/sites/{site.id}/{view}"
+    (reply, for_prof) = (@students[Int(student)].get(path), @prof.get(path))
+    if site.reference.is_empty() { expect refusal_in(for_prof) == "404 no_reference" }
+    if site.is_released {
+      expect reply.status() == 200 and reply.body == for_prof.body
+    } else {
+      expect refusal_in(reply) == "403 not_released"
+    }
+  }
+}
+
+fn Class.check_marks(self) {
+  var mark_rows = List<Text>(), grade_rows = List<Text>()
+  for at in Site.all {
+    site = @sites[Int(at)]
+    for student in Student.all { @check_shown(site, student) }
+    if site.reference.is_empty() { continue }
+
+    reference = @prof.get("/sites/{site.id}/reference")
+    expect reference.json_at("fits") == json.encode(site.reference)
+    for student in Student.all {
+      (marks, grade) = @check_grade(at, student, reference)
+      mark_rows.append(marks)
+      grade_rows.push(grade)
+    }
+  }
+
+  expect table_in(@prof.get("/marks.csv"))[1..] == mark_rows
+  expect table_in(@prof.get("/grades.csv"))[1..] == grade_rows
+}
+
 fn Class.check(self) {
+  @check_marks()
   expect table_in(@prof.get("/means.csv"))[1..] == Site.all.flat_map(site => @check_means(site))
 
   rows = table_in(@prof.get("/fits.csv"))[1..]
@@ -165,7 +312,7 @@ fn play(actions: [Action]) {
   })
 }
 
-test "searches, means and tables agree with a plain list of fits" (actions: Actions) {
+test "searches, means, marks and tables agree with a plain list of fits" (actions: Actions) {
   set_time_limit(120s)
   play(actions)
 }
@@ -181,6 +328,15 @@ test "they agree through a long term of revisions" {
     actions.push(:submit(Work { student, site, specimen, kind, deviation }))
     if step % 6 == 5 { actions.push(:set_limit(site, 49 + rng.below(4))) }
     if step == 45 { actions.push(:lock(site)) }
+    if step % 7 == 3 {
+      var kinds: [Kind?; 3] = [kind, :line, :line]
+      kinds[step % 3] = if step % 2 == 0 { none } else { :plane }
+      actions.push(:set_reference(site, Answers { kinds, tolerance: 900 - 10 * step }))
+    }
+
+    if step is 40 | 50 {
+      actions.extend(Site.all.map(each_site => Action.release(each_site)))
+    }
   }
 
   play(actions)
