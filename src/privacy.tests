@@ -1,10 +1,11 @@
-// Plays a class twice, with and without Ann's work, and compares all that Bo is sent, byte for
-// byte.
+// Plays a class twice, with and without Ann's work or an instructor's reference, and compares all
+// that Bo is sent, byte for byte.
 import keys
 import server/scenarios { Reply, TestClient }
 import server/two_worlds
 import ./helpers {
-  add_site, enroll, execute, id_of, log_in, search, send_fit, test_keys, with_server,
+  add_site, enroll, execute, id_of, line, lock_and_release, log_in, plane, put_reference, search,
+  send_fit, test_keys, with_server,
 }
 
 with scenarios
@@ -55,7 +56,36 @@ test "a student can't tell what a classmate has submitted" {
 
     // One site stays open. The other's mean shows nothing of Ann's, since newer fits replace hers.
     _ = send_fit(cy, flow, "a", 0, 500)
-    _ = prof.post("/sites/{flow}/lock", "")
+    _ = put_reference(prof, flow, 50, ["a", "b", "c"].map(specimen => line(specimen, 100, 400)))
+    lock_and_release(prof, flow)
+    expect bo.get("/sites/{flow}/marks/{id_of("bo")}").int_at("matches") == 1
+    expect bo.get("/sites/{flow}/marks/{id_of("ann")}").status() == 404
+  })
+}
+
+test "until a site is released, a student can't tell whether it has a reference" {
+  set_time_limit(10m)
+  two_worlds.run(with_server, worlds => {
+    prof = log_in("prof")
+    (_, bo) = (enroll(prof, "ann"), enroll(prof, "bo"))
+    (flow, dike, sill) = (add_site(prof, "Flow 1"), add_site(prof, "Dike"), add_site(prof, "Sill"))
+    _ = send_fit(bo, dike, "a", 100, 400)
+
+    // Of the secret's two sites, one is open and one is locked. A third is released in both worlds.
+    _ = prof.post("/sites/{dike}/lock", "")
+    _ = put_reference(prof, sill, 50, [line("a", 100, 400)])
+    lock_and_release(prof, sill)
+    _ = worlds.secretly(prof, outsiders: [bo], () => {
+      _ = put_reference(prof, flow, 70, [line("a", 1210, -430), plane("d", 1220, -440)])
+      put_reference(prof, dike, 80, [line("a", 1230, -450)])
+    })
+
+    work_as_bo(bo, flow, dike)
+    for site in [flow, dike, sill] {
+      for view in ["reference", "marks/{id_of("bo")}"] {
+        expect bo.get("/sites/{site}/{view}").status() == if site == sill { 200 } else { 403 }
+      }
+    }
   })
 }
 
