@@ -1,5 +1,5 @@
 #!/usr/bin/env python3
-"""Runs a large class through the built program: a rush before a lock, and then full quotas."""
+"""Runs a large class through the built program: a rush, full quotas, and full references."""
 import os
 import random
 import subprocess
@@ -116,13 +116,62 @@ def full_quotas(prof, students):
     assert len(timed(prof, f"/fits?{search}")["items"]) == 100
     assert len(timed(prof, f"/fits.csv?filter=site_id%3D{site}")) == STUDENTS * MAX_FITS
     assert len(timed(prof, "/means.csv")) == 2 * (STUDENTS + 1)
+    return site
+
+
+def slow_reference(specimens):
+    """One line and 199 planes that nearly agree, so the mean takes many rounds to settle."""
+    fits = [
+        {"specimen": name, "kind": "plane", "declination": 899 + at % 3, "inclination": at % 2}
+        for at, name in enumerate(specimens)
+    ]
+    fits[0] |= {"kind": "line", "declination": 890, "inclination": 10}
+    return {"tolerance": 50, "fits": fits}
+
+
+def full_marks(prof, students, site):
+    """Marks those full quotas against a reference that has every specimen."""
+    before = [call(prof, "GET", table) for table in ("/means.csv", "/fits.csv")]
+    reference = call(prof, "PUT", f"/sites/{site}/reference", slow_reference(SPECIMENS))
+    call(prof, "POST", f"/sites/{site}/release")
+    assert timed(students[0]["token"], f"/sites/{site}/reference") == reference
+    assert [call(prof, "GET", table) for table in ("/means.csv", "/fits.csv")] == before
+
+    def own_marks(student):
+        return call(student["token"], "GET", f"/sites/{site}/marks/{student['id']}")
+
+    timed(prof, f"/sites/{site}/marks/{students[0]['id']}")
+    students = sorted(students, key=lambda student: student["name"])
+    with ThreadPoolExecutor(len(students)) as pool:
+        grades = list(pool.map(own_marks, students))
+
+    def row(student, fields):
+        cells = {name: str(value) for name, value in fields.items() if name != "marks"}
+        return {"site": "Full", "student": student["name"]} | cells
+
+    assert all(grade["out_of"] == len(SPECIMENS) for grade in grades)
+    assert timed(prof, "/grades.csv") == [row(*graded) for graded in zip(students, grades)]
+    assert timed(prof, "/marks.csv") == [
+        row(student, mark) for student, grade in zip(students, grades) for mark in grade["marks"]
+    ]
+
+
+def longest_names(prof):
+    """A reference fits in one request, though json.dumps writes each character as 12 bytes."""
+    names = [chr(0x20000 + n) * 100 for n in range(len(SPECIMENS))]
+    site = call(prof, "POST", "/sites", {"name": "Long", "max_deviation": LIMIT})["id"]
+    for at in range(0, len(names), 50):
+        call(prof, "POST", f"/sites/{site}/specimens", {"specimens": names[at:at + 50]})
+    reference = slow_reference(names)
+    assert call(prof, "PUT", f"/sites/{site}/reference", reference)["fits"] == reference["fits"]
 
 
 def main():
     with running() as prof:
         students = [enroll(prof, f"student{n}") for n in range(STUDENTS)]
         rush(prof, students)
-        full_quotas(prof, students)
+        full_marks(prof, students, full_quotas(prof, students))
+        longest_names(prof)
 
 
 main()

@@ -12,7 +12,8 @@ from portal import call, enroll, running
 PSQL = ["psql", "-qAt", "-v", "ON_ERROR_STOP=1", os.environ["DATABASE_URL"]]
 AT_ONCE = 32  # This is twice as many as the program has connections to the database.
 PATIENCE = 10  # In seconds, for a request that takes milliseconds by itself.
-FIT = {"specimen": "a", "kind": "line", "declination": 100, "inclination": 400, "deviation": 10}
+LINE = {"specimen": "a", "kind": "line", "declination": 100, "inclination": 400}
+FIT = LINE | {"deviation": 10}
 
 
 def promptly(token, method, path, body=None):
@@ -66,7 +67,7 @@ def long_searches(prof, ann, bo):
 def slow_fits():
     """No read of fits ends until this does, whatever it asks for."""
     with subprocess.Popen(PSQL, stdin=subprocess.PIPE, stdout=subprocess.PIPE, text=True) as psql:
-        print("begin; lock table fit; select 'locked';", file=psql.stdin, flush=True)
+        print("begin; lock table fit, reference_fit; select 'locked';", file=psql.stdin, flush=True)
         assert psql.stdout.readline().strip() == "locked"
         yield
 
@@ -75,8 +76,11 @@ def slow_reads(prof, ann, bo):
     """However slow Ann's reads are, others are served, and hers are answered in the end."""
     site = f"/sites/{add_site(prof, 'Slow')}"
     locked = f"/sites/{add_site(prof, 'Locked')}"
+    call(prof, "PUT", f"{locked}/reference", {"tolerance": 50, "fits": [LINE]})
     call(prof, "POST", f"{locked}/lock")
-    for path in ("/fits", f"{locked}/mean", f"{site}/means/{ann['id']}"):
+    call(prof, "POST", f"{locked}/release")
+    means = (f"{locked}/mean", f"{site}/means/{ann['id']}")
+    for path in ("/fits", *means, f"{locked}/reference", f"{locked}/marks/{ann['id']}"):
         expected = call(ann["token"], "GET", path)
         with ThreadPoolExecutor(AT_ONCE) as pool, slow_fits():
             sent = flood(pool, ann, path)
