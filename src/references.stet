@@ -12,7 +12,7 @@ import ./access { ReferenceRows }
 import ./angles { Direction, Inclination }
 import ./mean { Mean }
 import ./selection { Kind }
-import ./sites { Site }
+import ./sites { Site, Specimen }
 import ./turns
 
 pub fn add_routes(edit router: http.Router<Text>) {
@@ -25,7 +25,7 @@ pub fn add_routes(edit router: http.Router<Text>) {
 
   // A reference is sent whole. 200 of the longest names take 260 KB, if each character is escaped.
   router.with(http.Options { cpu: 10s, max_body: 512 << 10 }, group => {
-    group.change("PUT /sites/:id/reference", set_reference)
+    group.change_after("PUT /sites/:id/reference", prepare, set_reference)
   })
 }
 
@@ -93,34 +93,31 @@ data NewFit is Json { specimen: Text, kind: Kind, declination: Int, inclination:
 type NewFits = List<NewFit> where not it.is_empty(), "must have at least one fit"
 data NewReference is Json { tolerance: Tolerance, fits: NewFits }
 
-data FitRow is Row { site_id: Int, specimen_id: Int, kind: Kind, direction: Direction }
+data Prepared { site_id: Int, reference: Reference, reply: ReferenceView }
 
-// This works on a locked site too, since no mean depends on a reference.
-fn set_reference(
-  instructor: Staff<Text>,
-  edit tx: Tx,
+// This runs before the transaction, so that a slow mean holds neither a connection nor the site's
+// turn. What it checks stays true, since sites and specimens are never renamed or removed.
+fn prepare(
+  _: Staff<Text>,
+  take _key: http.CallKey,
+  request: Request,
   id: Int,
   new: NewReference,
-) -> ReferenceView {
-  site = sites.find_to_change(edit tx, instructor, id)
-  rows = rows_for(edit tx, site, new.fits)
-  tx.execute("""
-    insert into {access.references_to_edit(instructor)} (site_id, tolerance)
-    values ({id}, {new.tolerance})
-    on conflict (site_id) do update set tolerance = excluded.tolerance
-    """)
+) -> Prepared {
+  specimens = db.snapshot(tx => {
+    site = sites.find(edit tx, id)
+    sites.specimens_of(edit tx, site)
+  })
 
-  fits = access.reference_fits_to_edit(instructor)
-  tx.execute("delete from {fits} where site_id = {id}")
-  _ = tx.insert_all(fits, rows)
-  find_or_404(edit tx, access.reference_of(instructor, site)).view()
+  reference = new.checked_against(specimens)
+  Prepared { site_id: id, reply: request.compute(() => reference.view()), reference }
 }
 
-// Fails with 400 unless each fit is for a different one of the site's specimens.
-fn rows_for(edit tx: Tx, site: Site, fits: [NewFit]) -> List<FitRow> {
-  ids = Map.of(sites.specimens_of(edit tx, site), specimen => (specimen.name, specimen.id.value))
-  var seen = Set<Int>(), rows = List<FitRow>()
-  for fit in fits {
+// Fails with 400 unless each fit is for a different one of these specimens.
+fn NewReference.checked_against(self, specimens: [Specimen]) -> Reference {
+  ids = Map.of(specimens, specimen => (specimen.name, specimen.id.value))
+  var seen = Set<Int>(), fits = List<ReferenceFit>()
+  for fit in @fits {
     specimen_id = ids.get(fit.specimen)
       else fail error.bad_request("the site has no such specimen", code: "unknown_specimen")
     if not seen.add(specimen_id) {
@@ -129,10 +126,34 @@ fn rows_for(edit tx: Tx, site: Site, fits: [NewFit]) -> List<FitRow> {
 
     declination = angles.normalize_declination(fit.declination)
     direction = Direction { declination, inclination: fit.inclination }
-    rows.push(FitRow { site_id: site.id.value, specimen_id, kind: fit.kind, direction })
+    fits.push(ReferenceFit { specimen_id, specimen: fit.specimen, kind: fit.kind, direction })
   }
 
-  rows
+  Reference { tolerance: @tolerance, fits: fits.sorted_by(fit => fit.specimen_id) }
+}
+
+data FitRow is Row { site_id: Int, specimen_id: Int, kind: Kind, direction: Direction }
+
+// This works on a locked site too, since none of its means depends on its reference.
+fn set_reference(instructor: Staff<Text>, edit tx: Tx, prepared: Prepared) -> ReferenceView {
+  claim never uses mean.combine
+
+  Prepared { site_id, reference, reply } = prepared
+  access.hold_site(edit tx, site_id)
+  tx.execute("""
+    insert into {access.references_to_edit(instructor)} (site_id, tolerance)
+    values ({site_id}, {reference.tolerance})
+    on conflict (site_id) do update set tolerance = excluded.tolerance
+    """)
+
+  rows = reference.fits.map(fit => {
+    FitRow { site_id, specimen_id: fit.specimen_id, kind: fit.kind, direction: fit.direction }
+  })
+
+  fits = access.reference_fits_to_edit(instructor)
+  tx.execute("delete from {fits} where site_id = {site_id}")
+  _ = tx.insert_all(fits, rows)
+  reply
 }
 
 // Releasing a site again changes nothing.

@@ -89,6 +89,17 @@ test "a bad reference changes nothing" {
   })
 }
 
+test "a late retry of a reference doesn't undo its correction" {
+  with_server(() => {
+    prof = log_in("prof")
+    (retrying, site) = (prof.with_header("idempotency-key", "first"), add_site(prof, "Flow 1"))
+    first = put_reference(retrying, site, 50, [line("a", 100, 500)])
+    corrected = put_reference(prof, site, 20, [line("b", 0, 520)])
+    expect put_reference(retrying, site, 50, [line("a", 100, 500)]).body == first.body
+    expect prof.get("/sites/{site}/reference").body == corrected.body
+  })
+}
+
 test "references that are set at once are never mixed, for a reader or in the end" {
   with_server(() => {
     prof = log_in("prof")
