@@ -34,6 +34,18 @@ claim never uses access.class_fits except [means.class_mean]
 claim before access.visible_fits(_) inside turns.read { true }
 claim before access.class_fits(_, _) inside turns.read { true }
 
+// So can a read of a reference or of marks.
+claim before access.visible_reference(_, _) inside turns.read { true }
+
+// Only these routes read a reference, so no mean of students' fits and no search depends on one.
+claim never uses access.visible_reference except [references.show_reference, marks.student_marks]
+
+claim never uses access.reference_of except [
+  references.release,
+  grading.download_marks,
+  grading.download_grades,
+]
+
 // No route makes a code, accepts one or resets a member without going by who holds each code.
 claim never uses password_reset.invite_by_hand except [codes.issue]
 claim never uses password_reset.finish except [codes.redeem]

@@ -4,7 +4,7 @@ import json { Json }
 import ./angles { Angle, Deviation }
 import ./mean { Mean }
 import ./references { Reference, ReferenceFit, Tolerance }
-import ./selection { Fit }
+import ./selection { Fit, Kind }
 
 pub type Verdict = missing | over_limit | other_kind | matched | reversed | off
 pub Verdict is Json { matched as "match" }
@@ -25,6 +25,10 @@ pub fn grade(
   reference: Reference,
   reference_mean: Mean,
 ) -> Grade {
+  claim result.marks == marks(submitted, limit, reference)
+  claim result.matches == result.marks.count(mark => mark.verdict == :matched)
+  claim result.out_of == reference.fits.size
+
   all = marks(submitted, limit, reference)
   Grade {
     matches: all.count(mark => mark.verdict == :matched),
@@ -40,6 +44,11 @@ fn angle_between_means(a: Mean, b: Mean) -> Angle? {
 
 // `submitted` is as for `grade`.
 pub fn marks(submitted: [Fit], limit: Deviation, reference: Reference) -> List<Mark> {
+  claim result.size == reference.fits.size
+  claim every at, mark in result {
+    mark.is_for(reference.fits[at], submitted, limit, reference.tolerance)
+  }
+
   latest = selection.newest_by_specimen(submitted)
   reference.fits.map(answer => {
     fit = latest.get(answer.specimen_id)
@@ -48,7 +57,75 @@ pub fn marks(submitted: [Fit], limit: Deviation, reference: Reference) -> List<M
   })
 }
 
+// Whether this marks the latest fit for the answer's specimen, or says that there's none.
+spec fn Mark.is_for(
+  self,
+  answer: ReferenceFit,
+  submitted: [Fit],
+  limit: Deviation,
+  tolerance: Tolerance,
+) -> Bool {
+  @specimen == answer.specimen
+    and if @verdict == :missing {
+      @fit_id is none
+        and @angle is none
+        and every fit in submitted { fit.specimen_id != answer.specimen_id }
+    } else {
+      any fit in submitted {
+        fit.specimen_id == answer.specimen_id
+          and selection.is_latest(fit, submitted)
+          and @judges(fit, answer.kind, limit, tolerance)
+      }
+    }
+}
+
+// Whether this is about `fit`, and has the verdict that its own angle calls for.
+spec fn Mark.judges(self, fit: Fit, kind: Kind, limit: Deviation, tolerance: Tolerance) -> Bool {
+  angle = @angle else return false
+  is_compared = fit.deviation <= limit and fit.kind == kind
+  is_opposite = kind == :line and angle + tolerance >= 1800
+  @fit_id == some(fit.id) and match @verdict {
+    :missing => false
+    :over_limit => fit.deviation > limit
+    :other_kind => fit.deviation <= limit and fit.kind != kind
+    :matched => is_compared and angle <= tolerance
+    :reversed => is_compared and angle > tolerance and is_opposite
+    :off => is_compared and angle > tolerance and not is_opposite
+  }
+}
+
+// A student is never told that a fit counted when their mean left it out, or the other way around.
+pub proof fn marks_agree_with_mean(
+  submitted: [Fit],
+  student_id: Text,
+  limit: Deviation,
+  reference: Reference,
+) {
+  require every fit in submitted { fit.student_id == student_id }
+  require selection.has_unique_ids(submitted)
+
+  claim if mean.of(submitted, limit) returns own_mean
+      and marks(submitted, limit, reference) returns all {
+    every mark in all {
+      (mark.verdict != :missing and mark.verdict != :over_limit)
+        == (mark.fit_id is some(id) and own_mean.fit_ids.has(id))
+    }
+  }
+
+  selection.own_mean_has_each_usable_fit(submitted, student_id, limit)
+  spec entered = selection.select(submitted, limit)
+  prove every fit in submitted { entered.map(used => used.id).has(fit.id) == entered.has(fit) }
+}
+
 fn mark(fit: Fit, answer: ReferenceFit, limit: Deviation, tolerance: Tolerance) -> Mark {
+  claim result.specimen == answer.specimen and result.judges(fit, answer.kind, limit, tolerance)
+
+  // However wide the tolerance is, a line that points away from the reference's earns no credit,
+  // and one that doesn't is never called reversed.
+  spec turn = fit.direction.angle_to(answer.direction)
+  claim if fit.kind == :line and result.verdict == :matched { turn <= 900 }
+  claim if result.verdict == :reversed { turn > 900 }
+
   angle = angle_between(fit, answer)
   verdict: Verdict = if fit.deviation > limit {
     :over_limit
@@ -66,6 +143,8 @@ fn mark(fit: Fit, answer: ReferenceFit, limit: Deviation, tolerance: Tolerance) 
 }
 
 fn angle_between(fit: Fit, answer: ReferenceFit) -> Angle {
+  claim if fit.kind == :plane or answer.kind == :plane { result <= 900 }
+
   apart = fit.direction.angle_to(answer.direction)
   match (fit.kind, answer.kind) {
     (:line, :line) => apart

@@ -1,5 +1,4 @@
 import ./angles { Direction }
-import ./selection { Kind }
 
 data Shape { kind: Kind, direction: Direction }
 

@@ -17,6 +17,13 @@ pub fn add_routes(edit router: http.Router<Text>) {
 }
 
 fn student_marks(user: MaybeStaff<Text>, request: Request, id: Int, student_id: Str) -> Grade {
+  // A student is only sent marks that they ask for by their own id, at a site that this request has
+  // read as released.
+  claim if succeeds and user.staff is none { student_id == user.caller.id }
+  claim if succeeds and user.staff is none {
+    last sites.find(_, id) returned site and site.released_at is not none
+  }
+
   turns.read(user.caller.id, () => {
     (site, reference, fits) = db.snapshot(tx => {
       // This comes first, so that another's marks are 404 whether or not the site is released.

@@ -79,6 +79,11 @@ fn Reference.view(self) -> ReferenceView {
 }
 
 fn show_reference(user: MaybeStaff<Text>, request: Request, id: Int) -> ReferenceView {
+  // A student is only sent the reference of a site that this request has read as released.
+  claim if succeeds and user.staff is none {
+    last sites.find(_, id) returned site and site.released_at is not none
+  }
+
   turns.read(user.caller.id, () => {
     reference = db.snapshot(tx => {
       site = sites.find(edit tx, id)
