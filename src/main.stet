@@ -37,7 +37,7 @@ claim before access.class_fits(_, _) inside turns.read { true }
 // So can a read of a reference or of marks.
 claim before access.visible_reference(_, _) inside turns.read { true }
 
-// Only these routes read a reference, so no mean of students' fits and no search depends on one.
+// Only these routes reach a reference, so no mean of students' fits and no search depends on one.
 claim never uses access.visible_reference except [references.show_reference, marks.student_marks]
 
 claim never uses access.reference_of except [
@@ -45,6 +45,9 @@ claim never uses access.reference_of except [
   grading.download_marks,
   grading.download_grades,
 ]
+
+claim never uses access.references_to_edit except [references.set_reference]
+claim never uses access.reference_fits_to_edit except [references.set_reference]
 
 // No route makes a code, accepts one or resets a member without going by who holds each code.
 claim never uses password_reset.invite_by_hand except [codes.issue]

@@ -144,7 +144,7 @@ fn set_reference(instructor: Staff<Text>, edit tx: Tx, prepared: Prepared) -> Re
   claim never uses mean.combine
 
   Prepared { site_id, reference, reply } = prepared
-  access.hold_site(edit tx, site_id)
+  _ = sites.find_to_change(edit tx, instructor, site_id)  // This takes the site's turn.
   tx.execute("""
     insert into {access.references_to_edit(instructor)} (site_id, tolerance)
     values ({site_id}, {reference.tolerance})
