@@ -2,8 +2,8 @@
 
 An HTTP service on Postgres for a paleomagnetism course. Students submit a line or a great circle for
 each specimen, and revise it until an instructor locks the site. The portal combines the fits into
-site means, by McFadden and McElhinny's (1988) method. Instructors search the submissions and
-download tables for grading.
+site means, by McFadden and McElhinny's (1988) method. Instructors search the submissions, mark
+them against a reference of their own, and download tables for grading.
 
 **Every angle is a whole number of tenths of a degree,** in requests, replies and downloads.
 
@@ -37,6 +37,36 @@ line. It listens on 127.0.0.1:8080, unless you set HOST or PORT.
     as $PROF /fits -G --data-urlencode 'filter=kind = "plane" and deviation > 40' -d sort=-deviation
     as $PROF /means.csv
 
+## Marking a site
+Set the site's *reference*, which is your own interpretation. Each PUT replaces the whole of it, and
+works even after the lock or the release. Students see nothing of it until you release the site.
+
+    as $PROF /sites/1/reference -X PUT --json '{"tolerance":50,"fits":[
+      {"specimen":"a","kind":"line","declination":1850,"inclination":-430},
+      {"specimen":"b","kind":"plane","declination":2700,"inclination":50}]}'
+    as $PROF /marks.csv
+    # site,student,specimen,fit_id,angle,verdict
+    # Flow 1,ann,a,1,30,match
+    # Flow 1,ann,b,2,100,off
+    as $PROF /grades.csv
+    as $PROF /sites/1/release -X POST
+
+A student gets a mark for each specimen in the reference, by their latest fit for it. Its `angle` is
+between two lines (0 to 1800), between two planes' nearer poles (0 to 900), or from a line to a great
+circle (0 to 900). Its `verdict` goes by the rounded angle, and is the first of these that applies:
+
+| Verdict | When |
+|-|-|
+| `missing` | There's no fit, so `fit_id` and `angle` are null |
+| `over_limit` | The fit is over the site's limit |
+| `other_kind` | One is a line and the other a plane |
+| `match` | The angle is at most the `tolerance`, which is from 0 to 900 |
+| `reversed` | Both are lines, and the angle is at least 1800 minus the tolerance |
+| `off` | Anything else |
+
+`matches` counts the `match` verdicts, and `out_of` the marks. `mean_angle` is between the reported
+directions of the student's mean and the reference's, or null if either has none.
+
 ## Handing a course over
 Restart the portal with a new INSTRUCTOR_NAME and an INSTRUCTOR_PASSWORD. That adds an instructor, who
 is now the head. **The name mustn't be a member's already,** even an invited one's: starting with such
@@ -68,13 +98,21 @@ build would also accept a canceled code, so none will start once this one has.
 | `POST /sites` | Instructors | Adds a site, with its `name`, `max_deviation` and `specimens` |
 | `POST /sites/:id/specimens`, `PUT /sites/:id/limit` | Instructors | Adds `specimens`, or sets `max_deviation` |
 | `POST /sites/:id/lock` | Instructors | Locks the site for good |
-| `GET /sites`, `GET /sites/:id` | Members | Lists the sites, or shows one with its specimens |
+| `GET /sites`, `GET /sites/:id` | Members | Lists the sites, or shows one with its specimens. `locked_at` and `released_at` are null until then |
 | `POST /sites/:id/fits` | Students | Submits or revises a fit. For a plane, the direction is its pole. Send an `idempotency-key` header to retry safely |
 | `GET /sites/:id/mean` | Members | The class's mean. A student gets 403 `site_open` until the site is locked |
 | `GET /sites/:id/means/:student_id` | That student, instructors | The mean of one student's fits |
+| `PUT /sites/:id/reference` | Instructors | Replaces the reference with a `tolerance` and one or more `fits`, each for a different specimen and with no deviation. It answers as the GET does |
+| `POST /sites/:id/release` | Instructors | Shows students the reference and their own marks, for good. It gets 409 `site_open` until the site is locked, and then 409 `no_reference` if it has none |
+| `GET /sites/:id/reference` | Members | The `tolerance`, the `fits` in the order of the site's specimens, and their `mean` |
+| `GET /sites/:id/marks/:student_id` | That student, instructors | One student's `marks`, `matches`, `out_of` and `mean_angle` |
 | `GET /fits?filter=&sort=` | Members | Searches submissions. A student finds only their own |
 | `GET /fits.csv?filter=&sort=` | Instructors | Downloads all that a search finds |
 | `GET /means.csv?site_id=` | Instructors | Downloads each student's mean, and the class's with no student's name, for one site or all |
+| `GET /marks.csv?site_id=`, `GET /grades.csv?site_id=` | Instructors | Downloads each mark, or each student's totals, for one site or all. Sites with no reference are left out |
+
+For a reference or their own marks, a student gets 403 `not_released` until the site is released.
+Otherwise both reads give 404 `no_reference` if it has none.
 
 `GET /sites` and `GET /fits` give up to 100 `items`. For more, send the reply's `next` as `after`.
 
@@ -113,28 +151,48 @@ round's step, the formulas for k and α95, and its limits on rounds and on still
 show that those are right. Nor do they cover loading a site's fits and its limit, a search's SQL, or
 writing JSON and CSV.
 
+**Proved of marks,** given one student's fits in any order:
+- There's one for each specimen in the reference, in its order. It's `missing` exactly when there's no
+  fit for that specimen. Otherwise it names the latest, and has the verdict that the table above
+  gives for its angle.
+- Given that no two fits share an id, a mark is neither `missing` nor `over_limit` exactly when the
+  student's mean lists its fit.
+- Whatever the tolerance, a line that's over 90 degrees from the reference's is never a `match`, and
+  no other is `reversed`. This goes by the program's own rounded angle between two directions.
+- `matches` counts the `match` verdicts, and `out_of` is the number of marks.
+
+That the angles are right, `mean_angle` included, is only tested. So is loading a reference and a
+student's fits, giving the reference's fits to its mean, and writing the replies and tables.
+
 **Proved of the routes:**
 - A route can write a fit only after its transaction has asked for the lock on that site's row, and
   then read the site as open. That the SQL takes the lock, and keeps to that site, is only tested.
-- A search or a mean that a student can ask for waits its turn before it asks for any fits. That each
-  member has one turn at a time, which lasts until the read has ended, is only tested.
+- A search, a mean, a reference or marks that a student can ask for wait their turn before asking for
+  any fits. That each member has one turn at a time, which lasts until the read has ended, is only
+  tested.
 - A student is only sent the class's mean if that request has read the site as locked. That the mean
   is of that site's fits, and that instructors can always read it, is only tested.
+- A student is only sent a reference or marks if that request has read the site as released, and only
+  marks that they asked for by their own id. That those are of that site and that student, and that a
+  refusal gives nothing away, is only tested.
 - A reset that succeeds has ended the member's password, and then asked to cancel the codes that they
   hold. That those are recorded, canceled and refused is only tested.
 - Normalizing a declination always succeeds, and keeps its bearing.
 
-The first three go by the functions that src/access.stet has today for reaching fits, so a new one would
-need a claim of its own. No proof covers a change to a site's limit or its specimens.
+The first four go by the functions that src/access.stet has today for reaching fits and references, so
+a new one would need a claim of its own. No proof covers a change to a site's limit or its specimens,
+or when a site may be released.
 
 The compiler also checks that only the route for the class's mean calls `access.class_fits`, which is
 what reads classmates' fits for a student. It checks that only src/codes.stet calls the library's
 `invite_by_hand` and `finish`, which make and accept codes, that only a reset calls `set_password`,
-and that no route calls `allowed_by_app`, which would skip the test of rank.
+and that no route calls `allowed_by_app`, which would skip the test of rank. And it checks that only
+the routes for references, marks, grades and the release call the functions that reach a reference.
 
 **Checked at run time.** An angle's range is checked as it's read and as a mean is rounded. The
 database refuses an angle that's out of range, any change to a saved fit, a change to a locked site's
-limit or lock, and a new fit there. Only the routes keep a locked site's specimens as they are.
+limit or lock, and a new fit there. It refuses to release an open site, and to change or undo a
+release. Only the routes keep a locked site's specimens as they are.
 
 **Only tested:**
 
@@ -142,6 +200,9 @@ limit or lock, and a new fit there. Only the routes keep a locked site's specime
 |-|-|-|
 | The mean, k and α95 | Against a second implementation of the paper's steps, on steep, reversed, scattered and plane-heavy sites, and against simulated sites whose true direction is known. Not against published data | test/sites.py, test/course.py, src/mean.tests |
 | `is_latest and not is_over_limit` finds the fits in a student's mean, and the tables agree with the routes | Against a plain model of a class, after each of many fits, limits and locks | src/model.tests |
+| Marks' angles are right, the tables of marks and grades agree with the routes, and a reference changes no mean or search | Against that model, which has another formula for angles, through new references and releases. Also the owner's worked cases, and 30 students with full quotas and 200 specimens | src/model.tests, src/marking.tests, src/marks.tests, test/course.py |
+| An unreleased reference changes nothing that a student is sent | One class is played with and without references at an open and a locked site, and the replies are compared byte for byte | src/privacy.tests |
+| A reference is replaced whole, and only a locked site that has one is released | On the running server, in races between instructors, and on a site from before there were references | src/references.tests, src/main.tests |
 | A locked site's means don't change | A fit, a new limit and a new specimen race the lock in simulations, and queue with it in all 24 orders on Postgres. 30 clients also rush a lock | src/lock.tests, src/fits.tests, test/lock.py, test/course.py |
 | A site's times follow the order of its fits and its lock | In that rush, and in those 24 orders | test/course.py, test/lock.py |
 | A student's replies don't depend on a classmate's work, but for a locked site's mean and gaps in fit ids | One class is played with and without that work, and the replies are compared byte for byte. How long they take isn't compared | src/privacy.tests |
