@@ -1,7 +1,9 @@
 # Notes
 
 ## Open questions
-None.
+- Should a student's search show `angle` and `verdict` before the release? The ticket gives them to
+  "each fit that a search finds", but a few angles would give the reference away, against rule 12.
+  So for a student both are null until the fit's site is released, in filters and sorts too.
 
 ## Rules that must always hold
 1. No specimen counts twice in a mean.
@@ -26,8 +28,10 @@ None.
     sent another's marks.
 13. A mark is neither `missing` nor `over_limit` exactly when its fit is in that student's mean, and
     the tables of marks and grades agree with the routes.
-14. A reference never changes a student's mean, the class's mean or a search for fits.
+14. A reference never changes a student's mean or the class's mean, and it changes a search only
+    through `angle` and `verdict`.
 15. Only a locked site that has a reference is released, and a release is for good.
+16. Where a search gives a latest fit an angle and a verdict, they're those of its mark.
 
 ## Other rules
 - A portal serves one class, and any of its instructors may edit, lock or release any site, and
@@ -76,3 +80,9 @@ None.
 - A fit for a specimen that the reference leaves out gets no mark, but still counts in the student's
   mean, and so in `mean_angle`.
 - A fit that's over the limit still has its angle. The site's limit doesn't apply to the reference.
+- A search judges a replaced fit by its own kind, direction and deviation, against the site's current
+  reference, tolerance and limit.
+- `!=` and `not` find the fits that have no angle or verdict, as in `verdict != "match"`. Add
+  `and verdict != null` to leave those out.
+- Each page of a search goes by the references and limits of that moment. If one changes between two
+  pages that are sorted by `angle` or `verdict`, a fit may be on both or on neither.
