@@ -10,7 +10,9 @@ import server/members_sql
 import server/row_ids
 import server/tables
 import server/verbs
-import ./angles { Declination, Deviation, Inclination }
+import ./angles { Angle, Declination, Deviation, Direction, Inclination }
+import ./marking { Verdict }
+import ./references { Tolerance }
 import ./selection { Fit, Kind }
 import ./sites { Site }
 
@@ -129,6 +131,33 @@ fn reference_rows(site: Site) -> ReferenceRows {
   }
 }
 
+// A reference's fit for one specimen, with all that a search needs to judge a student's.
+pub data Answer is Row {
+  site_id: Int,
+  specimen_id: Int,
+  kind: Kind,
+  direction: Direction,
+  tolerance: Tolerance,
+}
+
+pub fn all_answers(_: Staff<Text>) -> sql.Rows<Answer> { answers_at(sites()) }
+
+// A few angles would give a reference away, so a student has only those of released sites.
+pub fn visible_answers(user: MaybeStaff<Text>) -> sql.Rows<Answer> {
+  if user.staff is some(instructor) { return all_answers(instructor) }
+  answers_at(sites().where("released_at is not null"))
+}
+
+fn answers_at(shown: sql.Rows<Sites>) -> sql.Rows<Answer> {
+  """
+    select fit.site_id, fit.specimen_id, fit.kind, fit.declination, fit.inclination,
+      reference.tolerance
+    from {ReferenceFits.rows().read_only()} fit
+    join {References.rows().read_only()} reference on reference.site_id = fit.site_id
+    join {shown} site on site.id = fit.site_id
+    """
+}
+
 pub type Fits {}
 
 Fits is tables.OfMember {
@@ -174,7 +203,7 @@ pub fn class_fits(user: MaybeStaff<Text>, site: Site) -> sql.Rows<Fit> {
 }
 
 // A fit with what a person needs to make sense of it.
-pub data Submission is Csv, Json, Row {
+pub data Submission is Csv, Row {
   id: Int,
   student_id: Text,
   student: Text,
@@ -189,17 +218,34 @@ pub data Submission is Csv, Json, Row {
   is_latest: Bool,
   is_over_limit: Bool,
   submitted_at: Moment,
+  angle: Angle?,
+  verdict: Verdict?,
 }
+
+pub Submission is Json { writes_null = true }
+
+// The angle between the directions of `fit` and `answer`. Rounding error can take its cosine
+// past 1.
+const tenths_apart: Sql = """
+  round(1800 / pi() * acos(greatest(-1, least(1,
+    sin(fit.inclination * pi() / 1800) * sin(answer.inclination * pi() / 1800)
+      + cos(fit.inclination * pi() / 1800) * cos(answer.inclination * pi() / 1800)
+        * cos((fit.declination - answer.declination) * pi() / 1800)))))::integer
+  """
 
 // `fits` has to have all of a student's revisions, or none. `is_latest` and `is_over_limit` have to
 // mean what they do in selection.stet, which model.tests checks. `later` is a join, because
 // Postgres would compile and run a subquery once for each time that a filter names `is_latest`.
-pub fn submissions(fits: sql.Rows<Fits>) -> sql.Rows<Submission> {
+//
+// `angle` and `verdict` have to be what marking.stet gives, which search.tests checks. They're
+// worked out here so that the database can filter, sort and page by them. Each `limit 1` keeps
+// Postgres from copying that work to every place that names its result.
+pub fn submissions(fits: sql.Rows<Fits>, answers: sql.Rows<Answer>) -> sql.Rows<Submission> {
   """
     select fit.id, fit.student_id, member.name as student, fit.site_id, site.name as site,
       specimen.name as specimen, fit.revision, fit.kind, fit.declination, fit.inclination,
       fit.deviation, fit.deviation > site.max_deviation as is_over_limit, fit.submitted_at,
-      later.id is null as is_latest
+      later.id is null as is_latest, mark.angle, mark.verdict
     from {fits} fit
     join {sites()} site on site.id = fit.site_id
     join {specimens()} specimen on specimen.id = fit.specimen_id
@@ -210,5 +256,28 @@ pub fn submissions(fits: sql.Rows<Fits>) -> sql.Rows<Submission> {
         and other.specimen_id = fit.specimen_id and other.id > fit.id
       limit 1
     ) later on true
+    left join lateral (
+      select angle, case
+          when fit.deviation > site.max_deviation then 'over_limit'
+          when fit.kind <> compared.kind then 'other_kind'
+          when angle <= tolerance then 'match'
+          when fit.kind = 'line' and angle >= 1800 - tolerance then 'reversed'
+          else 'off'
+        end as verdict
+      from (
+        select answer.kind, answer.tolerance, {tenths_apart} as apart
+        from {answers} answer
+        where answer.site_id = fit.site_id and answer.specimen_id = fit.specimen_id
+        limit 1
+      ) compared
+      cross join lateral (
+        select case
+            when fit.kind <> compared.kind then abs(compared.apart - 900)
+            when fit.kind = 'plane' then least(compared.apart, 1800 - compared.apart)
+            else compared.apart
+          end as angle
+      ) by_kind
+      limit 1
+    ) mark on true
     """
 }

@@ -30,7 +30,8 @@ fn write<T: Csv>(edit sheet: csv.Writer, record: T) {
 }
 
 fn download_fits(instructor: Staff<Text>, wanted: Search) -> Response {
-  query = wanted.over(access.submissions(access.all_fits(instructor)))
+  submissions = access.submissions(access.all_fits(instructor), access.all_answers(instructor))
+  query = wanted.over(submissions)
   var sheet = csv.Writer.for_people(',')
   sheet.write_header<Submission>()
   db.each_batch(query.select<Submission>(), (batch: List<Submission>) => {

@@ -84,7 +84,7 @@ test "the table of fits has what a search finds, and no name runs as a formula" 
     [header, row] = table_in(prof.get("/fits.csv?filter=is_latest")) else panic("one fit is latest")
     expect header
       == "id|student_id|student|site_id|site|specimen|revision|kind|declination|"
-        + "inclination|deviation|is_latest|is_over_limit|submitted_at"
+        + "inclination|deviation|is_latest|is_over_limit|submitted_at|angle|verdict"
     expect row.contains(`|ann|1|'=1+1, "B"|a|2|line|3500|-400|51|true|true|2027-03-01`)
     expect prof.get("/fits.csv?filter=grade").status() == 400
     expect ann.get("/fits.csv").status() == 403

@@ -36,8 +36,9 @@ claim before access.class_fits(_, _) inside turns.read { true }
 
 // So can a read of a reference or of marks.
 claim before access.visible_reference(_, _) inside turns.read { true }
+claim before access.visible_answers(_) inside turns.read { true }
 
-// Only these routes reach a reference, so no mean of students' fits and no search depends on one.
+// Only these routes reach a reference, so no mean of students' fits depends on one.
 claim never uses access.visible_reference except [references.show_reference, marks.student_marks]
 
 claim never uses access.reference_of except [
@@ -46,6 +47,8 @@ claim never uses access.reference_of except [
   grading.download_grades,
 ]
 
+claim never uses access.visible_answers except [search.list_fits]
+claim never uses access.all_answers except [access.visible_answers, grading.download_fits]
 claim never uses access.references_to_edit except [references.set_reference]
 claim never uses access.reference_fits_to_edit except [references.set_reference]
 

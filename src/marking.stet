@@ -1,6 +1,7 @@
 // Marks one student's fits at a site against its reference.
 import csv { Csv }
 import json { Json }
+import sql { Row }
 import ./angles { Angle, Deviation }
 import ./mean { Mean }
 import ./references { Reference, ReferenceFit, Tolerance }
@@ -9,6 +10,7 @@ import ./selection { Fit, Kind }
 pub type Verdict = missing | over_limit | other_kind | matched | reversed | off
 pub Verdict is Json { matched as "match" }
 pub Verdict is Csv { matched as "match" }
+pub Verdict is Row { matched as "match" }
 
 pub data Mark { specimen: Text, fit_id: Int?, angle: Angle?, verdict: Verdict }
 pub Mark is Json { writes_null = true }

@@ -134,12 +134,18 @@ fn Course.release_and_restart(self) {
   expect refusal_in(marks_of(@ann, 2, "ann")) == "403 not_released"
 }
 
+// Leaves the last two columns out of the table of fits.
+fn without_marks(fits: Reply) -> List<Text> {
+  table_in(fits).map(row => row.cut_last('|').0.cut_last('|').0)
+}
+
 fn Course.correct_reference(self) {
-  tables = ["/means.csv", "/fits.csv"].map(path => (path, @prof.get(path).body))
+  (means, fits) = (@prof.get("/means.csv"), @prof.get("/fits.csv"))
   expect put_reference(@prof, 1, 29, [plane("c", 1000, 0)]).text_at("mean.status") == "no_lines"
   reply = marks_of(@ann, 1, "ann")
   expect marks_in(reply) == ["c 3 30 off"] and totals_in(reply) == "0 1 null"
-  for (path, before) in tables { expect @prof.get(path).body == before }
+  expect @prof.get("/means.csv").body == means.body
+  expect without_marks(@prof.get("/fits.csv")) == without_marks(fits)
 }
 
 // These are the owner's worked cases, each of which goes on from the one before.

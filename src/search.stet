@@ -19,7 +19,7 @@ pub fn Search.over(self, submissions: sql.Rows<Submission>) -> db_query.Query {
   db_query.build(
     "fits",
     filter,
-    filters.parse_sort(@sort),
+    filters.parse_sort(@sort).map(with_nulls_last),
     _ => db_query.table(
       submissions,
       fields: [
@@ -37,10 +37,17 @@ pub fn Search.over(self, submissions: sql.Rows<Submission>) -> db_query.Query {
         column("is_latest", :bool),
         column("is_over_limit", :bool),
         column("submitted_at", :time),
+        column("angle", :int),
+        column("verdict", :text),
       ],
       rule: filters.everything(),
     ),
   )
+}
+
+// The other fields have no nulls, and an index can only serve their usual order.
+fn with_nulls_last(key: filters.Sort) -> filters.Sort {
+  filters.Sort { ..key, null_is_smallest: key.descending and key.path is ["angle" | "verdict"] }
 }
 
 fn list_fits(
@@ -49,6 +56,7 @@ fn list_fits(
   paging: owned.Wanted<100>,
 ) -> Page<Submission> {
   turns.read(user.caller.id, () => {
-    search.over(access.submissions(access.visible_fits(user))).page<Submission>(paging.page())
+    submissions = access.submissions(access.visible_fits(user), access.visible_answers(user))
+    search.over(submissions).page<Submission>(paging.page())
   })
 }

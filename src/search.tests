@@ -1,9 +1,10 @@
 import keys
 import server/db
-import server/scenarios { TestClient }
+import server/scenarios { Reply, TestClient, kill, start }
 import server/test_db
 import ./helpers {
-  add_site, enroll, id_of, ids_in, log_in, search, send_fit, test_keys, with_server,
+  ReferenceFit, add_site, enroll, id_of, ids_in, line, lock_and_release, log_in, plane,
+  put_reference, search, send_fit, table_in, test_keys, with_server,
 }
 
 with scenarios
@@ -75,5 +76,169 @@ test "a bad search is refused, and a value isn't run as SQL" {
 
     expect search(prof, "", "grade").status() == 400
     expect ids_in(search(prof, `student = "' or true --"`)).is_empty()
+  })
+}
+
+// Returns each item's id, angle and verdict, as they'd be in the table of fits.
+fn marks_in(reply: Reply) -> List<Text> {
+  List.filled_by(reply.int_at("items.size"), at => {
+    cells = ["id", "angle", "verdict"].map(field => reply.json_at("items.{at}.{field}"))
+    cells.join("|").replace("null", "").replace(`"`, "")
+  })
+}
+
+fn marks_in_table(reply: Reply) -> List<Text> {
+  table_in(reply)[1..].map(row => {
+    [id, .., angle, verdict] = row.split('|').list() else panic("a row has 16 cells")
+    "{id}|{angle}|{verdict}"
+  })
+}
+
+fn marks_in_pages(client: TestClient, sort: Str, size: Int) -> List<Text> {
+  var marks = List<Text>(), after = ""
+  loop {
+    page = client.get("/fits?sort={sort}&limit={size}&after={after}")
+    marks.append(marks_in(page))
+    if not page.contains(`"next"`) { return marks }
+    after = page.text_at("next")
+  }
+}
+
+// Sites 1 and 2 have a limit of 50, and the specimens a to e.
+data Course { prof: TestClient, ann: TestClient, bob: TestClient }
+
+// Submits the fits 1 to 9.
+fn Course.new() -> Course {
+  prof = log_in("prof")
+  for name in ["Flow 1", "Flow 2"] {
+    _ = prof.post("/sites/{add_site(prof, name)}/specimens", `{"specimens":["e"]}`)
+  }
+
+  (ann, bob) = (enroll(prof, "ann"), enroll(prof, "bob"))
+  _ = send_fit(ann, 1, "a", 100, 700)
+  _ = send_fit(ann, 1, "a", 100, 550)
+  _ = send_fit(ann, 1, "b", 1790, -470)
+  _ = send_fit(ann, 1, "c", 2800, 30, kind: "plane")
+  _ = send_fit(ann, 1, "e", 100, 500)
+  _ = send_fit(bob, 1, "a", 100, -380, kind: "plane")
+  _ = send_fit(bob, 1, "b", 30, 520, deviation: 51)
+  _ = send_fit(bob, 1, "d", 50, 501)
+  _ = send_fit(ann, 2, "a", 100, 500)
+  Course { prof, ann, bob }
+}
+
+fn Course.set_reference(self, tolerance: Int) {
+  fits = [line("a", 100, 500), line("b", 3590, 520), plane("c", 1000, 0), line("d", 50, 450)]
+  expect put_reference(@prof, 1, tolerance, fits).status() == 200
+}
+
+fn Course.finds(self, filter: Str) -> List<Int> { ids_in(search(@prof, filter)) }
+
+fn Course.check_order(self, sort: Str, ids: [Int]) {
+  reply = search(@prof, "", sort)
+  expect ids_in(reply) == ids
+  for size in [1, 2] { expect marks_in_pages(@prof, sort, size) == marks_in(reply) }
+  expect marks_in_table(@prof.get("/fits.csv?sort={sort}")) == marks_in(reply)
+}
+
+fn Course.show_marks(self) {
+  unmarked = List.filled_by(9, at => "{at + 1}||")
+  expect marks_in(@prof.get("/fits")) == unmarked
+  expect marks_in_table(@prof.get("/fits.csv")) == unmarked
+  expect table_in(@prof.get("/fits.csv"))[0].ends_with("|submitted_at|angle|verdict")
+
+  @set_reference(50)
+  expect marks_in(@prof.get("/fits")) == [
+    "1|200|off", "2|50|match", "3|1750|reversed", "4|30|match", "5||", "6|20|other_kind",
+    "7|25|over_limit", "8|51|off", "9||",
+  ]
+  expect marks_in_table(@prof.get("/fits.csv")) == marks_in(@prof.get("/fits"))
+}
+
+fn Course.filter_and_sort(self) {
+  expect @finds(`verdict = "reversed"`) == [3]
+  expect @finds("is_latest and angle > 50") == [3, 8]
+  expect @finds(`verdict in ("off", "other_kind")`) == [1, 6, 8]
+  expect @finds("angle < 30") == [6, 7]
+  expect @finds("angle = null") == [5, 9]
+  expect @finds(`verdict = "missing"`).is_empty()
+  expect search(@prof, `angle > "x"`).status() == 400
+
+  @check_order("angle", [6, 7, 4, 2, 8, 1, 3, 5, 9])
+  @check_order("-angle", [3, 1, 8, 2, 4, 7, 6, 9, 5])
+  @check_order("verdict", [2, 4, 1, 8, 6, 7, 3, 5, 9])
+}
+
+fn Course.relax(self) {
+  _ = @prof.put("/sites/1/limit", `{"max_deviation":51}`)
+  expect @finds(`verdict = "match"`) == [2, 4, 7]
+  @set_reference(51)
+  expect @finds(`verdict = "match"`) == [2, 4, 7, 8]
+  expect table_in(@prof.get("/marks.csv")).filter(row => row.ends_with("|match")) == [
+    "Flow 1|ann|a|2|50|match",
+    "Flow 1|ann|c|4|30|match",
+    "Flow 1|bob|b|7|25|match",
+    "Flow 1|bob|d|8|51|match",
+  ]
+}
+
+// These are the owner's worked cases, each of which goes on from the one before.
+test "fits are found and sorted by their angles and verdicts" {
+  with_server(() => {
+    course = Course.new()
+    course.show_marks()
+    course.filter_and_sort()
+    course.relax()
+
+    lock_and_release(course.prof, 1)
+    kill()
+    start([])
+    expect ids_in(search(course.ann, `verdict = "match"`)) == [2, 4]
+    expect marks_in(search(course.ann, "", "-angle"))
+      == ["3|1750|reversed", "1|200|off", "2|50|match", "4|30|match", "9||", "5||"]
+  })
+}
+
+test "nulls come last under any key, and only a test for them or a negation finds them" {
+  with_server(() => {
+    course = Course.new()
+    course.set_reference(50)
+    course.check_order("-verdict", [3, 7, 6, 8, 1, 4, 2, 9, 5])
+    course.check_order("verdict,-angle", [2, 4, 1, 8, 6, 7, 3, 9, 5])
+    course.check_order("-verdict,angle", [3, 7, 6, 8, 1, 4, 2, 5, 9])
+    course.check_order("student,-angle", [3, 1, 2, 4, 9, 5, 8, 7, 6])
+    course.check_order("-angle,site", [3, 1, 8, 2, 4, 7, 6, 5, 9])
+
+    for filter in ["angle <= 1800", "angle >= 0", `verdict > ""`, "verdict != null"] {
+      expect course.finds(filter) == [1, 2, 3, 4, 6, 7, 8]
+    }
+
+    expect course.finds("verdict = null") == [5, 9]
+    expect course.finds(`verdict != "match"`) == [1, 3, 5, 6, 7, 8, 9]
+    expect course.finds("not angle < 200") == [1, 3, 5, 9]
+  })
+}
+
+fn probe_marks(student: TestClient) -> List<Text> {
+  filters = ["", "angle = null", "angle > 50", "angle <= 50", `verdict = "match"`]
+  sorts = ["angle", "-angle", "verdict", "-verdict"]
+  filters.map(filter => search(student, filter).body)
+    + sorts.map(sort => student.get("/fits?sort={sort}&limit=2").body)
+}
+
+test "a student's search has angles and verdicts only at the sites that are released" {
+  with_server(() => {
+    course = Course.new()
+    before = probe_marks(course.ann)
+    course.set_reference(50)
+    _ = put_reference(course.prof, 2, 50, [line("a", 100, 400)])
+    expect probe_marks(course.ann) == before
+    for site in [1, 2] { _ = course.prof.post("/sites/{site}/lock", "") }
+    expect probe_marks(course.ann) == before
+
+    lock_and_release(course.prof, 2)
+    expect marks_in_pages(course.ann, "-angle", 2)
+      == ["9|100|off", "5||", "4||", "3||", "2||", "1||"]
+    expect ids_in(search(course.bob, "angle != null")).is_empty()
   })
 }

@@ -131,11 +131,12 @@ def slow_reference(specimens):
 
 def full_marks(prof, students, site):
     """Marks those full quotas against a reference that has every specimen."""
-    before = [call(prof, "GET", table) for table in ("/means.csv", "/fits.csv")]
+    means, fits = (call(prof, "GET", table) for table in ("/means.csv", "/fits.csv"))
     reference = call(prof, "PUT", f"/sites/{site}/reference", slow_reference(SPECIMENS))
     call(prof, "POST", f"/sites/{site}/release")
     assert timed(students[0]["token"], f"/sites/{site}/reference") == reference
-    assert [call(prof, "GET", table) for table in ("/means.csv", "/fits.csv")] == before
+    assert call(prof, "GET", "/means.csv") == means
+    assert [fit | {"angle": "", "verdict": ""} for fit in timed(prof, "/fits.csv")] == fits
 
     def own_marks(student):
         return call(student["token"], "GET", f"/sites/{site}/marks/{student['id']}")
