@@ -108,6 +108,14 @@ pub fn ids_in(reply: Reply) -> List<Int> {
   List.filled_by(reply.int_at("items.size"), at => reply.int_at("items.{at}.id"))
 }
 
+// Returns each item's id, angle and verdict, as they'd be in the table of fits.
+pub fn marks_found(reply: Reply) -> List<Text> {
+  List.filled_by(reply.int_at("items.size"), at => {
+    cells = ["id", "angle", "verdict"].map(field => reply.json_at("items.{at}.{field}"))
+    cells.join("|").replace("null", "").replace(`"`, "")
+  })
+}
+
 pub fn search(client: TestClient, filter: Str, sort: Str = "") -> Reply {
   client.get("/fits?filter={filter.percent_encode()}&sort={sort}")
 }

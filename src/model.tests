@@ -6,7 +6,8 @@ import random
 import server/scenarios { Reply, TestClient }
 import ./angles { Deviation, Direction }
 import ./helpers {
-  ReferenceFit, add_site, enroll, id_of, ids_in, log_in, refusal_in, search, send_fit, table_in,
+  ReferenceFit, add_site, enroll, id_of, ids_in, log_in, marks_found, refusal_in, search, send_fit,
+  table_in,
 }
 import ./mean
 import ./references { Tolerance }
@@ -204,18 +205,23 @@ fn Class.mark(self, at: Site, student: Student, answer: ReferenceFit) -> Text {
       and saved.work.specimen.name == answer.specimen
   }) else return "||missing"
 
+  "{fit.id}|{@judge(fit, answer)}"
+}
+
+// Returns the cells for a fit's angle and verdict.
+fn Class.judge(self, fit: SavedWork, answer: ReferenceFit) -> Text {
   direction = Direction { declination: answer.declination, inclination: answer.inclination }
   nearness = cosine(fit.direction, direction)
   lines = [fit.work.kind.name, answer.kind].count(kind => kind == "line")
   angle = tenths([nearness.abs().acos(), nearness.abs().asin(), nearness.acos()][lines])
-  tolerance = @sites[Int(at)].tolerance
+  tolerance = @sites[Int(fit.work.site)].tolerance
   verdicts: List<(Str, Bool)> = [
     ("over_limit", @is_over_limit(fit)),
     ("other_kind", lines == 1),
     ("match", angle <= tolerance),
     ("reversed", lines == 2 and angle >= 1800 - tolerance),
   ]
-  "{fit.id}|{angle}|{verdicts.first_where(verdict => verdict.1)?.0 else "off"}"
+  "{angle}|{verdicts.first_where(verdict => verdict.1)?.0 else "off"}"
 }
 
 fn direction_in(mean_json: Str) -> Direction? { json.try_decode<Direction>(mean_json) }
@@ -285,8 +291,35 @@ fn Class.check_marks(self) {
   expect table_in(@prof.get("/grades.csv"))[1..] == grade_rows
 }
 
+// Returns the cells for the angle and verdict that a search gives a fit, even if it was replaced.
+fn Class.found(self, fit: SavedWork, is_for_student: Bool = false) -> Text {
+  site = @sites[Int(fit.work.site)]
+  if is_for_student and not site.is_released { return "|" }
+  answer = site.reference.first_where(one => one.specimen == fit.work.specimen.name) else return "|"
+  @judge(fit, answer)
+}
+
+fn check_worst_first(client: TestClient, found: [(Int, Text)]) {
+  // A null counts as less than any angle, so that it comes last.
+  worst_first = found.sorted_by(((id, cells)) => (cells.cut('|').0.to_int() else -1, id)).reversed()
+  expect marks_found(search(client, "", "-angle"))
+    == worst_first.map(((id, cells)) => "{id}|{cells}")
+}
+
+fn Class.check_searches(self) {
+  check_worst_first(@prof, @saved.map(fit => (fit.id, @found(fit))))
+  for student in Student.all {
+    own = @saved.filter(fit => fit.work.student == student)
+    check_worst_first(
+      @students[Int(student)],
+      own.map(fit => (fit.id, @found(fit, is_for_student: true))),
+    )
+  }
+}
+
 fn Class.check(self) {
   @check_marks()
+  @check_searches()
   expect table_in(@prof.get("/means.csv"))[1..] == Site.all.flat_map(site => @check_means(site))
 
   rows = table_in(@prof.get("/fits.csv"))[1..]
@@ -295,6 +328,7 @@ fn Class.check(self) {
     Work { student, site, specimen, kind, deviation } = fit.work
     expect rows[at].starts_with("{fit.id}|{@student_ids[Int(student)]}|{student.name}|")
     expect rows[at].contains("|{site.name}|{specimen.name}|")
+    expect rows[at].ends_with("Z|{@found(fit)}")
     expect rows[at].contains(
       "|{kind.name}|{fit.direction.declination}|{fit.direction.inclination}|{deviation}"
         + "|{not fit.is_replaced}|{@is_over_limit(fit)}|"

@@ -1,11 +1,15 @@
+import json
 import keys
 import server/db
 import server/scenarios { Reply, TestClient, kill, start }
 import server/test_db
+import ./angles { Direction }
 import ./helpers {
-  ReferenceFit, add_site, enroll, id_of, ids_in, line, lock_and_release, log_in, plane,
+  ReferenceFit, add_site, enroll, id_of, ids_in, line, lock_and_release, log_in, marks_found, plane,
   put_reference, search, send_fit, table_in, test_keys, with_server,
 }
+import ./references { Tolerance }
+import ./selection { Kind }
 
 with scenarios
 with Keys, keys.KeyChecks = test_keys()
@@ -79,14 +83,6 @@ test "a bad search is refused, and a value isn't run as SQL" {
   })
 }
 
-// Returns each item's id, angle and verdict, as they'd be in the table of fits.
-fn marks_in(reply: Reply) -> List<Text> {
-  List.filled_by(reply.int_at("items.size"), at => {
-    cells = ["id", "angle", "verdict"].map(field => reply.json_at("items.{at}.{field}"))
-    cells.join("|").replace("null", "").replace(`"`, "")
-  })
-}
-
 fn marks_in_table(reply: Reply) -> List<Text> {
   table_in(reply)[1..].map(row => {
     [id, .., angle, verdict] = row.split('|').list() else panic("a row has 16 cells")
@@ -98,7 +94,7 @@ fn marks_in_pages(client: TestClient, sort: Str, size: Int) -> List<Text> {
   var marks = List<Text>(), after = ""
   loop {
     page = client.get("/fits?sort={sort}&limit={size}&after={after}")
-    marks.append(marks_in(page))
+    marks.append(marks_found(page))
     if not page.contains(`"next"`) { return marks }
     after = page.text_at("next")
   }
@@ -137,22 +133,25 @@ fn Course.finds(self, filter: Str) -> List<Int> { ids_in(search(@prof, filter)) 
 fn Course.check_order(self, sort: Str, ids: [Int]) {
   reply = search(@prof, "", sort)
   expect ids_in(reply) == ids
-  for size in [1, 2] { expect marks_in_pages(@prof, sort, size) == marks_in(reply) }
-  expect marks_in_table(@prof.get("/fits.csv?sort={sort}")) == marks_in(reply)
+  for size in [1, 2] {
+    expect marks_in_pages(@prof, sort, size) == marks_found(reply)
+  }
+
+  expect marks_in_table(@prof.get("/fits.csv?sort={sort}")) == marks_found(reply)
 }
 
 fn Course.show_marks(self) {
   unmarked = List.filled_by(9, at => "{at + 1}||")
-  expect marks_in(@prof.get("/fits")) == unmarked
+  expect marks_found(@prof.get("/fits")) == unmarked
   expect marks_in_table(@prof.get("/fits.csv")) == unmarked
   expect table_in(@prof.get("/fits.csv"))[0].ends_with("|submitted_at|angle|verdict")
 
   @set_reference(50)
-  expect marks_in(@prof.get("/fits")) == [
+  expect marks_found(@prof.get("/fits")) == [
     "1|200|off", "2|50|match", "3|1750|reversed", "4|30|match", "5||", "6|20|other_kind",
     "7|25|over_limit", "8|51|off", "9||",
   ]
-  expect marks_in_table(@prof.get("/fits.csv")) == marks_in(@prof.get("/fits"))
+  expect marks_in_table(@prof.get("/fits.csv")) == marks_found(@prof.get("/fits"))
 }
 
 fn Course.filter_and_sort(self) {
@@ -194,7 +193,7 @@ test "fits are found and sorted by their angles and verdicts" {
     kill()
     start([])
     expect ids_in(search(course.ann, `verdict = "match"`)) == [2, 4]
-    expect marks_in(search(course.ann, "", "-angle"))
+    expect marks_found(search(course.ann, "", "-angle"))
       == ["3|1750|reversed", "1|200|off", "2|50|match", "4|30|match", "9||", "5||"]
   })
 }
@@ -241,4 +240,81 @@ test "a student's search has angles and verdicts only at the sites that are rele
       == ["9|100|off", "5||", "4||", "3||", "2||", "1||"]
     expect ids_in(search(course.bob, "angle != null")).is_empty()
   })
+}
+
+// A specimen's fit from a student, and the reference's.
+data Pair { kinds: (Kind, Kind), fit: Direction, answer: Direction, is_over_limit: Bool = false }
+type Pairs = List<Pair> where 1 <= it.size <= 200
+
+fn check_against_marks(pairs: [Pair], tolerance: Tolerance) {
+  with_server(() => {
+    prof = log_in("prof")
+    (ann, names) = (enroll(prof, "ann"), List.filled_by(pairs.size, at => "core {at}"))
+    site = json.object().put("name", "Flow 1").put("max_deviation", 50).put("specimens", names)
+    _ = prof.post("/sites", site.finish())
+    var answers = List<ReferenceFit>()
+    for at, pair in pairs {
+      Pair { kinds, fit, answer, is_over_limit } = pair
+      deviation = if is_over_limit { 51 } else { 50 }
+      _ = send_fit(ann, 1, names[at], fit.declination, fit.inclination, deviation, kinds.0.name)
+      answers.push(ReferenceFit {
+        ..line(names[at], answer.declination, answer.inclination),
+        kind: kinds.1.name,
+      })
+    }
+
+    _ = put_reference(prof, 1, tolerance, answers)
+    marks = table_in(prof.get("/marks.csv"))[1..].map(row => row.split('|').list()[3..].join("|"))
+    expect marks.size == pairs.size and marks_in_pages(prof, "id", 100) == marks
+  })
+}
+
+test "a latest fit has its mark's angle and verdict" (pairs: Pairs, tolerance: Tolerance) {
+  set_time_limit(120s)
+  check_against_marks(pairs, tolerance)
+}
+
+// Each of `shapes` has two inclinations, and how far apart their declinations are.
+fn in_every_kind(shapes: [(Int, Int, Int)]) -> List<Pair> {
+  var pairs = List<Pair>()
+  for (inclination, other, turn) in shapes {
+    fit = Direction { declination: 3599, inclination }
+    answer = Direction { declination: (3599 + turn) % 3600, inclination: other }
+    for kind in Kind.all {
+      pairs.extend(Kind.all.map(other_kind => Pair { kinds: (kind, other_kind), fit, answer }))
+    }
+  }
+
+  pairs
+}
+
+test "a search and a mark agree at the edges of each verdict" {
+  level = [0, 1, 50, 51, 899, 900, 901, 1749, 1750, 1799, 1800].map(turn => (0, 0, turn))
+  check_against_marks(in_every_kind(level + [(900, 900, 1234), (900, -900, 7)]), each(0, 50, 900))
+}
+
+test "a search and a mark agree on directions that are the same or opposite" {
+  // For some of these, rounding error takes the cosine past 1 or -1.
+  pairs = List.filled_by(100, dip => in_every_kind([(dip, dip, 0), (dip, -dip, 1800)]))
+  check_against_marks(pairs.join([]).filter(pair => pair.kinds == (:line, :line)), 0)
+}
+
+// A search and a mark use different formulas. Going through every pair of directions found none
+// that is exactly between two tenths, and found these to be the nearest, along with their mirror
+// images. Even they are 7e-14 from it in the cosine, and 4e-10 of a tenth in the angle.
+test "a search and a mark round alike where an angle is nearest to half a tenth" {
+  nearest: List<(Int, Int, Int)> = [
+    (600, 600, 1),
+    (617, 71, 1429),
+    (433, 271, 535),
+    (361, 296, 1110),
+    (899, 666, 1199),
+    (600, 600, 3),
+    (578, 1, 1273),
+  ]
+  mirrored = nearest.flat_map(((a, b, turn)) => {
+    [(a, b, turn), (-b, -a, 3600 - turn), (a, -b, 1800 - turn), (b, -a, 1800 + turn)]
+  })
+
+  check_against_marks(in_every_kind(mirrored), 0)
 }
