@@ -35,6 +35,13 @@ fn work_as_bo(bo: TestClient, flow: Int, dike: Int) {
     expect search(bo, filter, "-deviation").status() == 200
   }
 
+  for filter in ["angle = null", "angle > 100", `verdict = "over_limit"`] {
+    expect search(bo, filter, "-angle").status() == 200
+  }
+
+  // A page's `next` has its last fit's sort keys.
+  expect bo.get("/fits?sort=verdict,angle&limit=1").contains(`"next"`)
+
   first = bo.get("/fits?sort=declination&limit=2")
   expect bo.get("/fits?sort=declination&after={first.text_at("next")}").int_at("items.size") == 1
 }
@@ -76,7 +83,12 @@ test "until a site is released, a student can't tell whether it has a reference"
     _ = put_reference(prof, sill, 50, [line("a", 100, 400)])
     lock_and_release(prof, sill)
     _ = worlds.secretly(prof, outsiders: [bo], () => {
-      _ = put_reference(prof, flow, 70, [line("a", 1210, -430), plane("d", 1220, -440)])
+      _ = put_reference(prof, flow, 70, [
+        line("b", 0, 0),
+        line("a", 1210, -430),
+        plane("d", 1220, -440),
+        line("c", 0, 0),
+      ])
       put_reference(prof, dike, 80, [line("a", 1230, -450)])
     })
 

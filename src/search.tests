@@ -1,5 +1,6 @@
 import json
 import keys
+import tasks
 import server/db
 import server/scenarios { Reply, TestClient, kill, start }
 import server/test_db
@@ -317,4 +318,22 @@ test "a search and a mark round alike where an angle is nearest to half a tenth"
   })
 
   check_against_marks(in_every_kind(mirrored), 0)
+}
+
+test "a search that races a new reference goes wholly by the old one or the new one" {
+  with_server(() => {
+    course = Course.new()
+    course.set_reference(50)
+    before = course.prof.get("/fits?sort=-angle")
+    (_, meanwhile) = simulate(
+      only: [],
+      () => tasks.all(
+        () => put_reference(course.prof, 1, 200, [line("a", 100, 510), line("e", 0, 0)]),
+        () => course.prof.get("/fits?sort=-angle"),
+      ),
+    )
+
+    after = course.prof.get("/fits?sort=-angle")
+    expect after.body != before.body and [before.body, after.body].has(meanwhile.body)
+  })
 }

@@ -129,6 +129,22 @@ def slow_reference(specimens):
     return {"tolerance": 50, "fits": fits}
 
 
+def search_marks(prof, fits):
+    """The whole table of fits has the marks' angles and verdicts, and searches agree with it."""
+    def mark(row, id_field):
+        return int(row[id_field]), int(row["angle"]), row["verdict"]
+
+    judged = [fit for fit in fits if fit["verdict"]]
+    assert len(judged) == STUDENTS * MAX_FITS
+    latest = [mark(fit, "id") for fit in judged if fit["is_latest"] == "true"]
+    assert latest == sorted(mark(row, "fit_id") for row in call(prof, "GET", "/marks.csv"))
+
+    worst = sorted((mark(fit, "id") for fit in judged), key=lambda one: (-one[1], -one[0]))
+    first = timed(prof, "/fits?sort=-angle")
+    second = timed(prof, f"/fits?sort=-angle&after={first['next']}")
+    assert [mark(fit, "id") for fit in first["items"] + second["items"]] == worst[:200]
+
+
 def full_marks(prof, students, site):
     """Marks those full quotas against a reference that has every specimen."""
     means, fits = (call(prof, "GET", table) for table in ("/means.csv", "/fits.csv"))
@@ -136,7 +152,9 @@ def full_marks(prof, students, site):
     call(prof, "POST", f"/sites/{site}/release")
     assert timed(students[0]["token"], f"/sites/{site}/reference") == reference
     assert call(prof, "GET", "/means.csv") == means
-    assert [fit | {"angle": "", "verdict": ""} for fit in timed(prof, "/fits.csv")] == fits
+    judged = timed(prof, "/fits.csv")
+    assert [fit | {"angle": "", "verdict": ""} for fit in judged] == fits
+    search_marks(prof, judged)
 
     def own_marks(student):
         return call(student["token"], "GET", f"/sites/{site}/marks/{student['id']}")

@@ -56,11 +56,16 @@ def long_searches(prof, ann, bo):
     """Ann sends many long searches at once, and Bo submits a fit meanwhile."""
     site = add_site(prof, "Searched")
     fill_quota(ann, site)
-    search = search_for(f"(is_latest or id != {n})" for n in range(240))
-    with ThreadPoolExecutor(AT_ONCE) as pool:
-        sent = flood(pool, ann, search)
-        promptly(bo["token"], "POST", f"/sites/{site}/fits", FIT)
-    assert any("items" in reply.result() for reply in sent)
+    call(prof, "PUT", f"/sites/{site}/reference", {"tolerance": 50, "fits": [LINE]})
+    call(prof, "POST", f"/sites/{site}/lock")
+    call(prof, "POST", f"/sites/{site}/release")
+    open_site = add_site(prof, "Open")
+    for condition in ("is_latest or id != {}", 'verdict = "match" or angle != {}'):
+        search = search_for(f"({condition.format(n)})" for n in range(240))
+        with ThreadPoolExecutor(AT_ONCE) as pool:
+            sent = flood(pool, ann, search)
+            promptly(bo["token"], "POST", f"/sites/{open_site}/fits", FIT)
+        assert any("items" in reply.result() for reply in sent)
 
 
 @contextlib.contextmanager
