@@ -67,6 +67,13 @@ circle (0 to 900). Its `verdict` goes by the rounded angle, and is the first of 
 `matches` counts the `match` verdicts, and `out_of` the marks. `mean_angle` is between the reported
 directions of the student's mean and the reference's, or null if either has none.
 
+A search gives each fit an `angle` and a `verdict` in the same way, and a replaced one too, as if it
+were the latest. Both are null if the site has no reference or that leaves out the specimen, and for
+a student until the site is released. So these are the class's ten worst fits, and its reversed lines:
+
+    as $PROF /fits -G -d filter=is_latest -d sort=-angle -d limit=10
+    as $PROF /fits.csv -G --data-urlencode 'filter=is_latest and verdict = "reversed"'
+
 ## Handing a course over
 Restart the portal with a new INSTRUCTOR_NAME and an INSTRUCTOR_PASSWORD. That adds an instructor, who
 is now the head. **The name mustn't be a member's already,** even an invited one's: starting with such
@@ -119,7 +126,8 @@ Otherwise both reads give 404 `no_reference` if it has none.
 A filter has comparisons, `contains`, `starts_with`, `in (…)`, `and`, `or` and `not`, as in
 `is_latest and not is_over_limit and site = "Flow 1"`. It and `sort` can use id, student_id, student,
 site_id, site, specimen, revision, kind, declination, inclination, deviation, is_latest,
-is_over_limit and submitted_at.
+is_over_limit, submitted_at, angle and verdict. `angle = null` finds the fits that have none, and `<`,
+`<=`, `>` and `>=` never do. Verdicts sort alphabetically, and nulls sort last in both directions.
 
 In a mean, `precision` is Fisher's k, and `cone` is the paper's α95. It has a direction only if its `status` is
 `found`. The others are `no_lines`, `undetermined` (the lines cancel out, or their mean is exactly a
@@ -162,7 +170,8 @@ writing JSON and CSV.
 - `matches` counts the `match` verdicts, and `out_of` is the number of marks.
 
 That the angles are right, `mean_angle` included, is only tested. So is loading a reference and a
-student's fits, giving the reference's fits to its mean, and writing the replies and tables.
+student's fits, giving the reference's fits to its mean, and writing the replies and tables. A search
+works out its angles and verdicts again in SQL, so none of these proofs covers them.
 
 **Proved of the routes:**
 - A route can write a fit only after its transaction has asked for the lock on that site's row, and
@@ -172,9 +181,10 @@ student's fits, giving the reference's fits to its mean, and writing the replies
   tested.
 - A student is only sent the class's mean if that request has read the site as locked. That the mean
   is of that site's fits, and that instructors can always read it, is only tested.
-- A student is only sent a reference or marks if that request has read the site as released, and only
-  marks that they asked for by their own id. That those are of that site and that student, and that a
-  refusal gives nothing away, is only tested.
+- The routes for a reference and for marks only send a student one if that request has read the site
+  as released, and only marks that they asked for by their own id. That those are of that site and
+  that student, and that a refusal gives nothing away, is only tested. So is that a student's search
+  has no angle or verdict before the release.
 - A reset that succeeds has ended the member's password, and then asked to cancel the codes that they
   hold. That those are recorded, canceled and refused is only tested.
 - Normalizing a declination always succeeds, and keeps its bearing.
@@ -187,7 +197,8 @@ The compiler also checks that only the route for the class's mean calls `access.
 what reads classmates' fits for a student. It checks that only src/codes.stet calls the library's
 `invite_by_hand` and `finish`, which make and accept codes, that only a reset calls `set_password`,
 and that no route calls `allowed_by_app`, which would skip the test of rank. And it checks that only
-the routes for references, marks, grades and the release call the functions that reach a reference.
+the routes for references, marks, grades, searches and the release call the functions that reach a
+reference, so the routes for means don't.
 
 **Checked at run time.** An angle's range is checked as it's read and as a mean is rounded. The
 database refuses an angle that's out of range, any change to a saved fit, a change to a locked site's
@@ -200,13 +211,14 @@ release. Only the routes keep a locked site's specimens as they are.
 |-|-|-|
 | The mean, k and α95 | Against a second implementation of the paper's steps, on steep, reversed, scattered and plane-heavy sites, and against simulated sites whose true direction is known. Not against published data | test/sites.py, test/course.py, src/mean.tests |
 | `is_latest and not is_over_limit` finds the fits in a student's mean, and the tables agree with the routes | Against a plain model of a class, after each of many fits, limits and locks | src/model.tests |
-| Marks' angles are right, the tables of marks and grades agree with the routes, and a reference changes no mean or search | Against that model, which has another formula for angles, through new references and releases. Also the owner's worked cases, and 30 students with full quotas and 200 specimens | src/model.tests, src/marking.tests, src/marks.tests, test/course.py |
-| An unreleased reference changes nothing that a student is sent | One class is played with and without references at an open and a locked site, and the replies are compared byte for byte | src/privacy.tests |
+| Marks' angles are right, the tables of marks and grades agree with the routes, and a reference changes no mean, and no other field of a search | Against that model, which has another formula for angles, through new references and releases. Also the owner's worked cases, and 30 students with full quotas and 200 specimens | src/model.tests, src/marking.tests, src/marks.tests, test/course.py |
+| A search gives a latest fit its mark's angle and verdict, and filters, sorts and pages by them | Against the marks, on generated fits, at the edges of each verdict, on the directions that are hardest to round, and with full quotas. Also against that model, the owner's worked cases, and a race with a new reference | src/search.tests, src/model.tests, test/course.py |
+| An unreleased reference changes nothing that a student is sent | One class is played with and without references at an open and a locked site, and the replies are compared byte for byte. They include searches that filter and sort by angle and verdict | src/privacy.tests, src/search.tests |
 | A reference is replaced whole, and only a locked site that has one is released | On the running server, in races between instructors, and on a site from before there were references | src/references.tests, src/main.tests |
 | A locked site's means don't change | A fit, a new limit and a new specimen race the lock in simulations, and queue with it in all 24 orders on Postgres. 30 clients also rush a lock | src/lock.tests, src/fits.tests, test/lock.py, test/course.py |
 | A site's times follow the order of its fits and its lock | In that rush, and in those 24 orders | test/course.py, test/lock.py |
 | A student's replies don't depend on a classmate's work, but for a locked site's mean and gaps in fit ids | One class is played with and without that work, and the replies are compared byte for byte. How long they take isn't compared | src/privacy.tests |
-| One student's reads don't take the database from the rest | Each route that reads fits is flooded while their table is stalled, and so is a search with a long filter | test/crowding.py, src/turns.tests |
+| One student's reads don't take the database from the rest | Each route that reads fits is flooded while their table is stalled, and so are searches with long filters | test/crowding.py, src/turns.tests |
 | No password, session or unused code of a reset instructor's gets anyone in, and other people's still do | Against a plain model of the members, after each of many invitations, resets and restarts. Invitations and joins also race a reset in simulations, and a stalled invitation does on Postgres | src/roster.tests, src/accounts.tests, test/reset.py |
 | Only the head can reset an instructor, and nobody can reset the head | Against that model, through handovers. Also with the heads that an older build leaves, and with a clock that's put back | src/roster.tests, src/accounts.tests |
 | Who may see and change what, accounts, search and retries | On the running server | The other .tests files |

@@ -1,5 +1,5 @@
 // An instructor's own interpretation of a site, which students' fits are marked against. It's kept
-// apart from their fits, so it can't enter a mean or a search, or take one of their ids.
+// apart from their fits, so it can't enter a mean, be found by a search or take one of their ids.
 import error
 import format
 import json { Json }
