@@ -156,8 +156,8 @@ line and twelve planes.
 
 Those claims use the program's own geometry: a direction's vector, the nearest point on a circle, one
 round's step, the formulas for k and α95, and its limits on rounds and on stillness. So they don't
-show that those are right. Nor do they cover loading a site's fits and its limit, a search's SQL, or
-writing JSON and CSV.
+show that those are right. Nor do they cover loading a site's fits and its limit, picking out each
+student's fits for their mean or their row, a search's SQL, or writing JSON and CSV.
 
 **Proved of marks,** given one student's fits in any order:
 - There's one for each specimen in the reference, in its order. It's `missing` exactly when there's no
@@ -165,8 +165,8 @@ writing JSON and CSV.
   gives for its angle.
 - Given that no two fits share an id, a mark is neither `missing` nor `over_limit` exactly when the
   student's mean lists its fit.
-- Whatever the tolerance, a line that's over 90 degrees from the reference's is never a `match`, and
-  no other is `reversed`. This goes by the program's own rounded angle between two directions.
+- Whatever the tolerance, a line is a `match` only if its angle is at most 90 degrees, and `reversed`
+  only if it's more.
 - `matches` counts the `match` verdicts, and `out_of` is the number of marks.
 
 That the angles are right, `mean_angle` included, is only tested. So is loading a reference and a
@@ -174,31 +174,35 @@ student's fits, giving the reference's fits to its mean, and writing the replies
 works out its angles and verdicts again in SQL, so none of these proofs covers them.
 
 **Proved of the routes:**
-- A route can write a fit only after its transaction has asked for the lock on that site's row, and
-  then read the site as open. That the SQL takes the lock, and keeps to that site, is only tested.
-- A search, a mean, a reference or marks that a student can ask for wait their turn before asking for
-  any fits. That each member has one turn at a time, which lasts until the read has ended, is only
-  tested.
-- A student is only sent the class's mean if that request has read the site as locked. That the mean
-  is of that site's fits, and that instructors can always read it, is only tested.
-- The routes for a reference and for marks only send a student one if that request has read the site
-  as released, and only marks that they asked for by their own id. That those are of that site and
-  that student, and that a refusal gives nothing away, is only tested. So is that a student's search
-  has no angle or verdict before the release.
-- A reset that succeeds has ended the member's password, and then asked to cancel the codes that they
-  hold. That those are recorded, canceled and refused is only tested.
+- A fit is written only after its transaction has asked to lock that site's row, and then read the
+  site as open. That the SQL takes the lock, and keeps to that site, is only tested.
+- A student's request for a search, a mean, a reference or marks waits its turn before it asks for any
+  fits. That each member has one turn at a time, which lasts until the read has ended, is only tested.
+- The route for the class's mean answers a student only if it has read the site as locked.
+- The routes for a reference and for marks answer a student only if they've read the site as released.
+  For marks, the student also has to have asked by their own id.
+- A reset that succeeds has asked to replace the member's password, and then to cancel the codes that
+  they hold. That the password, its sessions and those codes then stop working is only tested.
 - Normalizing a declination always succeeds, and keeps its bearing.
 
-The first four go by the functions that src/access.stet has today for reaching fits and references, so
-a new one would need a claim of its own. No proof covers a change to a site's limit or its specimens,
-or when a site may be released.
+**Those claims don't prove that students' work or a reference stays private.** These are only tested:
+- Who is signed in, and whether they count as a student or an instructor.
+- A reply has only the site and the student that it should, so a student's own search, mean and marks
+  have no classmate's fits.
+- A student's search has no angle or verdict before the release, and a refusal gives nothing away.
+- Those who may read a mean, a reference or marks do get an answer.
 
-The compiler also checks that only the route for the class's mean calls `access.class_fits`, which is
-what reads classmates' fits for a student. It checks that only src/codes.stet calls the library's
-`invite_by_hand` and `finish`, which make and accept codes, that only a reset calls `set_password`,
-and that no route calls `allowed_by_app`, which would skip the test of rank. And it checks that only
-the routes for references, marks, grades, searches and the release call the functions that reach a
-reference, so the routes for means don't.
+The first four claims go by the functions that src/access.stet has today for reaching fits and
+references, so a new one would need a claim of its own. No proof covers a change to a site's limit or
+its specimens, or when a site may be released.
+
+**The compiler also checks which code calls what:**
+- Only the route for the class's mean calls `access.class_fits`, which reads classmates' fits for a
+  student.
+- Only the routes for references, marks, grades, searches and the release call the functions that
+  reach a reference, so the routes for means don't.
+- Only src/codes.stet makes and accepts codes (`invite_by_hand` and `finish`), only a reset calls
+  `set_password`, and only the code that appoints the head skips the test of rank (`allowed_by_app`).
 
 **Checked at run time.** An angle's range is checked as it's read and as a mean is rounded. The
 database refuses an angle that's out of range, any change to a saved fit, a change to a locked site's
