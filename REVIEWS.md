@@ -45,3 +45,51 @@ README.md or NOTES.md names each of these, so none is a bug. Each was seen, and 
    0, 450 and 0, -450, gave a declination of 0 and a cone of 648. With the line at 1, 0 it gave 711
    and 398. Both are `found`. For a random line and five random planes, 26 of 600 results differed from
    those of the paper's own steps.
+
+## 2027-01-07, a second review, of b1336b6
+**No bug found.** This looked where the first didn't, on the built program with Postgres 15.
+
+- **Upgrades.** One database went through the builds of 48db960, 2d1e065, 93176e6, b407d0a and this
+  one, back to 93176e6, and forward again. Another came straight from 48db960. Fits, means, sessions,
+  unused codes and cursors carried over, and no retry was saved twice. The builds from before codes
+  could be canceled then refused to start. After `pg_dump` and a restore, all four tables were the same.
+- **Other database settings.** Another time zone, date style and default isolation, and Turkish and
+  English collations for specimens' and members' names. 525 filters on names and times agreed with a
+  model. Pages had each fit once, in the order of `/fits.csv`, though names no longer sorted by bytes.
+- **Accounts.** 34 odd names, each refused or taken through a join, a fit and a reset. 200 students
+  joining and logging in at once. Racing resets, invitations and joins. Handovers with a bad name or
+  password. A flood of writes put off neither its sender's reset, a lock, nor a classmate's fit.
+- **The order of fits.** At 2,270 sites, two students sent the reference's own fits in opposite
+  orders, and every mark was a `match`. The means differed at 8 sites, whose lines nearly coincided,
+  by a tenth of a degree. That gave a `mean_angle` of 1.
+- **Size.** With 240,000 fits over 40 sites, before and after `analyze`, every read took at most 4.1 s.
+  With 600,000 at one site, the class's mean took 1 s, and `/fits.csv` 12 s.
+
+### For the owner to decide
+These go on from the list above. Each was seen, and could hurt someone. README.md or NOTES.md allows
+9 to 13, and says nothing of 14 and 15. For 16, it depends on how you read rule 9.
+
+9. **Inviting a namesake takes over an account that has no password.** Inviting "Li Wei" and then
+   "li wei" gave 201 twice, but one account, and the first code stopped working. After ann was reset,
+   inviting "Ann" gave 201, and whoever joined with that code could read ann's fits and marks. Should
+   inviting a name again have to be asked for?
+10. **Correcting one fit of a reference erases the rest.** After the release, a PUT with only the
+    corrected specimen got 200, and ann's grade went from 2 out of 3 to 1 out of 1. The other fits
+    aren't kept anywhere. Should dropping specimens be refused, or earlier references be kept?
+11. **A fit for the wrong specimen can't be taken back.** A stray line at 2000, -100 moved a mean from
+    100, 500 to 3599, 654. With no true fit for that specimen, the only way out was to revise it with
+    a made-up deviation of 51, over the limit. Raising the limit to 60 brought it back.
+12. **A code from an older build outlives its holder's reset.** An instructor invited another under
+    2d1e065, and was reset under this build. The code still worked, and its account downloaded
+    `/marks.csv`. This matters only in the week after such an upgrade.
+13. **One specimen can be listed twice under names that look the same.** A site took both `Ré1` and
+    `Ré1` written with a combining accent. Fits for those and one other specimen gave three lines, and
+    a cone of 35. Members' names that differ in that way are refused.
+14. **A download ignores a parameter that it doesn't know.** `/fits.csv?site_id=1` gave every site's
+    fits, though that's how the other three tables are narrowed. So did `/means.csv?site=N` for means.
+15. **A date in a filter means the start of that day, in UTC.** `submitted_at <= 2027-01-07` and
+    `submitted_at = 2027-01-07` found none of the 400 fits of that day. Someone checking a deadline
+    would miss them.
+16. **An instructor's downloads don't take turns.** With the table of fits stalled for 8 s, 32 requests
+    for `/means.csv` held 14 connections, and a student's `GET /sites/1` waited 7 s. `/fits.csv` held 4.
+    Is rule 9 meant to cover downloads?
