@@ -1,7 +1,9 @@
 import keys
 import tasks
 import server/scenarios { Reply, TestClient, anonymous, as_user, kill, move_clock, start, wait }
-import ./helpers { enroll, id_of, reset, restart_with, test_keys, try_login, with_server }
+import ./helpers {
+  enroll, id_of, invite_again, refusal_in, reset, restart_with, test_keys, try_login, with_server,
+}
 
 with scenarios
 with Keys, keys.KeyChecks = test_keys()
@@ -236,5 +238,52 @@ test "a new head takes over even if the clock has been put back" {
     move_clock(24h * -365)
     for _ in 0..2 { restart_with("chair") }
     check_handed_over("dean", "chair")
+  })
+}
+
+test "a namesake of someone who hasn't joined is refused, and the first code still works" {
+  with_server(() => {
+    prof = helpers.log_in("prof")
+    first = helpers.invite(prof, "Li Wei")
+    expect first.status() == 201
+    for name in ["li wei", "Li Wei"] {
+      expect refusal_in(helpers.invite(prof, name)) == "409 taken"
+    }
+
+    expect use_code(first).status() == 204
+  })
+}
+
+test "a namesake of someone who has been reset doesn't get their account" {
+  with_server(() => {
+    prof = helpers.log_in("prof")
+    (ann, site) = (enroll(prof, "ann"), helpers.add_site(prof, "Flow 1"))
+    for specimen in ["a", "b", "c"] { _ = helpers.send_fit(ann, site, specimen, 100, 500) }
+    for_ann = reset(prof, id_of("ann"))
+    kill()
+    start([])
+    for role in ["student", "instructor"] {
+      expect refusal_in(helpers.invite(prof, "Ann", role)) == "409 taken"
+    }
+
+    expect use_code(for_ann).status() == 204
+    expect try_login("ann", "ann's password").text_at("role") == "student"
+    expect helpers.ids_in(helpers.log_in("ann").get("/fits")) == [1, 2, 3]
+  })
+}
+
+test "`again` renews the invitation of a member who has no password, and adds nobody" {
+  with_server(() => {
+    prof = helpers.log_in("prof")
+    (_, first) = (enroll(prof, "bob"), helpers.invite(prof, "cy"))
+    second = invite_again(prof, "cy", "instructor")
+    expect second.status() == 201 and second.text_at("id") == first.text_at("id")
+    expect refusal_in(use_code(first)) == "403 bad_code" and use_code(second).status() == 204
+    expect try_login("cy", "cy's password").text_at("role") == "instructor"
+
+    members = prof.get("/members").body
+    expect refusal_in(invite_again(prof, "bob")) == "409 taken"
+    expect invite_again(prof, "nobody").status() == 404
+    expect prof.get("/members").body == members
   })
 }

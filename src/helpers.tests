@@ -40,6 +40,10 @@ pub fn invite(by: TestClient, name: Str, role: Str = "student") -> Reply {
   by.post("/members", json.object().put("name", name).put("role", role).finish())
 }
 
+pub fn invite_again(by: TestClient, name: Str, role: Str = "student") -> Reply {
+  by.post("/members", json.object().put("name", name).put("role", role).put("again", true).finish())
+}
+
 pub fn reset(by: TestClient, id: Str) -> Reply { by.post("/members/{id}/reset", "") }
 
 pub fn join(code: Str, password: Str) -> Reply {
