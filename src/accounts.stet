@@ -83,9 +83,18 @@ fn reply_with(status: u16, member: members.Member) -> Response {
 
 fn list_members(_: Staff<Text>) -> List<Person> { members_sql.list().items.map(Person.of) }
 
-data Invitation is Json { name: Text, role: Role }
+data Invitation is Json { name: Text, role: Role, again: Bool = false }
 
 fn invite(instructor: Staff<Text>, edit tx: Tx, invitation: Invitation) -> Response {
+  // Without `again`, only someone whom this request has added gets a code or a role.
+  claim before codes.issue(_, _, name, _) {
+    invitation.again or members.add_account(_, name, _, _) returned _
+  }
+
+  claim before members.set_role(_, id, _, _, _) {
+    any codes.issue(_, _, _, _) returned issued { issued.0.id == id }
+  }
+
   (member, code) = codes.issue(edit tx, instructor, invitation.name, accounts)
   rank = Int(invitation.role)
   members.set_role(edit tx, member.id, rank, members.as_staff(instructor), accounts)

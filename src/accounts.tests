@@ -287,3 +287,18 @@ test "`again` renews the invitation of a member who has no password, and adds no
     expect prof.get("/members").body == members
   })
 }
+
+test "of the invitations for one name that are sent at once, just one is accepted" {
+  with_server(() => {
+    prof = helpers.log_in("prof")
+    senders = [prof, enroll(prof, "ta", "instructor")]
+    replies = simulate(
+      only: [],
+      () => tasks.map(List.filled_by(8, at => at), at => helpers.invite(senders[at % 2], "Mo")),
+    )
+
+    accepted = replies.filter(reply => reply.status() == 201)
+    expect accepted.size == 1 and replies.count(reply => refusal_in(reply) == "409 taken") == 7
+    expect use_code(accepted[0]).status() == 204
+  })
+}

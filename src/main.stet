@@ -57,6 +57,9 @@ claim never uses password_reset.invite_by_hand except [codes.issue]
 claim never uses password_reset.finish except [codes.redeem]
 claim never uses members.set_password except [accounts.reset_password]
 
+// A member's code is replaced only by an invitation or a reset, and each has claims of its own.
+claim never uses codes.issue except [accounts.invite, accounts.reset_password]
+
 // Only a handover at startup can change an account without outranking it.
 claim never uses members.allowed_by_app except [accounts.appoint_head]
 

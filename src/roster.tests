@@ -4,7 +4,9 @@ import keys
 import random
 import server/scenarios { Reply, TestClient, kill }
 import ./access { Role }
-import ./helpers { id_of, invite, join, log_in, reset, restart_with, try_login }
+import ./helpers {
+  id_of, invite, invite_again, join, log_in, refusal_in, reset, restart_with, try_login,
+}
 
 with scenarios
 with Keys, keys.KeyChecks = helpers.test_keys()
@@ -12,8 +14,10 @@ with Keys, keys.KeyChecks = helpers.test_keys()
 // There are few, so that actions often meet.
 type Name = prof | ta | tb | dean | chair | ann | bo
 
+data Invitation { by: Name, whom: Name, role: Role, again: Bool = false, in_capitals: Bool = false }
+
 type Action =
-  | invite(by: Name, whom: Name, role: Role)
+  | invite(Invitation)
   | reset(by: Name, whom: Name)
   | join(Name)      // If they have a code that should work
   | restart(Name?)  // With this name in the settings
@@ -35,18 +39,19 @@ fn Roster.new() -> Roster {
   var roster = Roster {}
   roster.members[:prof] = Member { id: id_of("prof"), role: :instructor, session: log_in("prof") }
   for name in [Name.ta, Name.tb, Name.ann] {
-    roster.invite(:prof, name, if name == :ann { :student } else { :instructor })
+    role: Role = if name == :ann { :student } else { :instructor }
+    roster.invite(Invitation { by: :prof, whom: name, role })
     roster.join(name)
   }
 
-  roster.invite(:ta, :bo, :instructor)
+  roster.invite(Invitation { by: :ta, whom: :bo, role: :instructor })
   roster.reset(:tb, :ann)
   roster
 }
 
 fn Roster.act(edit self, action: Action) {
   match action {
-    :invite(by, whom, role) => @invite(by, whom, role)
+    :invite(invitation) => @invite(invitation)
     :reset(by, whom) => @reset(by, whom)
     :join(name) => @join(name)
     :restart(name) => @restart(name)
@@ -67,17 +72,28 @@ fn Roster.may_manage(self, by: Name, whom: Name) -> Bool {
   @members[by].role == :instructor and (not is_instructor or (by == @head and whom != @head))
 }
 
-fn Roster.invite(edit self, by: Name, whom: Name, role: Role) {
+fn Roster.invite(edit self, invitation: Invitation) {
+  Invitation { by, whom, role, again, in_capitals } = invitation
   session = @members.get(by)?.session else return
-  reply = invite(session, whom.name, role.name)
-  if @members[by].role == :instructor and @members.get(whom)?.session is not none {
-    expect reply.status() == 409
+  name: Text = if in_capitals { whom.name.upper_ascii() } else { whom.name }
+  reply = if again {
+    invite_again(session, name, role.name)
+  } else {
+    invite(session, name, role.name)
+  }
+
+  if @members[by].role == :student {
+    expect reply.status() == 403
+  } else if again and not @members.has(whom) {
+    expect reply.status() == 404
+  } else if @members.get(whom) is some(member) and (not again or member.session is not none) {
+    expect refusal_in(reply) == "409 taken"
   } else if @may_manage(by, whom) {
     expect reply.status() == 201
     @members[whom] = Member { id: @members.get(whom)?.id else reply.text_at("id"), role }
     @add_code(reply, by, whom)
   } else {
-    expect reply.status() == 403
+    expect refusal_in(reply) == "403 outranked"
   }
 }
 
@@ -112,7 +128,20 @@ fn Roster.join(edit self, name: Name) {
   @members[name].session = log_in(name.name)
 }
 
+// The portal has just these members, in these roles.
+fn Roster.check_members(self) {
+  listed = (@members[@head].session else panic("nobody can reset the head")).get("/members")
+  found = List.filled_by(listed.int_at("size"), at => {
+    ["id", "role", "has_joined"].map(field => listed.json_at("{at}.{field}").replace(`"`, ""))
+  })
+
+  expected: List<List<Text>> =
+    @members.map((_, member) => [member.id, member.role.name, "{member.session is not none}"])
+  expect found.sorted() == expected.sorted()
+}
+
 fn Roster.check(self) {
+  @check_members()
   for code in @codes {
     if not code.is_live {
       expect join(code.text, "magnetite 580").text_at("code") == "bad_code"
@@ -161,8 +190,9 @@ test "that holds through a long term of invitations and resets" {
 
         // A later head's name stays free.
         invitee = if whom is :dean | :chair { head } else { whom }
+        (role, again, in_capitals) = (Role.all[rng.below(2)], rng.below(2) == 0, rng.below(2) == 0)
         choices: List<Action> = [
-          :invite(by, invitee, Role.all[rng.below(2)]),
+          :invite(Invitation { by, whom: invitee, role, again, in_capitals }),
           :reset(by, whom),
           :join(whom),
         ]
