@@ -32,6 +32,7 @@
     through `angle` and `verdict`.
 15. Only a locked site that has a reference is released, and a release is for good.
 16. Where a search gives a latest fit an angle and a verdict, they're those of its mark.
+17. An invitation without `again` never changes an existing member or ends their code.
 
 ## Other rules
 - A portal serves one class, and any of its instructors may edit, lock or release any site, and
@@ -43,8 +44,10 @@
   work until that instructor is reset.
 - A canceled code is refused as a guess is, even after its instructor has joined again. A reset
   that's refused cancels nothing.
-- Inviting someone who has no password, as after a reset, gives them the new invitation's role. A
-  student who becomes an instructor keeps their fits, and their rows for those sites in the tables
+- A retry of an invitation that was saved gets 409 `taken`, even with an idempotency key. If the
+  first reply was lost, `again` gives a new code.
+- With `again`, a name that no member could have gets 404 like any other that's nobody's.
+- A student who becomes an instructor keeps their fits, and their rows for those sites in the tables
   of means, marks and grades.
 - A fit has to name one of its site's specimens, spelled exactly. Sites and specimens can't be
   renamed or removed, and their names have 1 to 100 characters, with no space at either end. None

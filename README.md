@@ -74,6 +74,16 @@ a student until the site is released. So these are the class's ten worst fits, a
     as $PROF /fits -G -d filter=is_latest -d sort=-angle -d limit=10
     as $PROF /fits.csv -G --data-urlencode 'filter=is_latest and verdict = "reversed"'
 
+## Inviting someone again
+Inviting a name that's already a member's gets 409 `taken` and changes nothing, whether or not they
+have a password. Names that differ only in case are the same, so give a namesake another name.
+
+To invite the same person again, add `"again": true`. They keep their id and their fits, and get the
+new invitation's role and a new code, which ends their old one. That gets 404 if the name is nobody's,
+and 409 `taken` if they have a password, so reset someone who has joined before you change their role.
+
+    as $PROF /members --json '{"name":"cy","role":"instructor","again":true}'
+
 ## Handing a course over
 Restart the portal with a new INSTRUCTOR_NAME and an INSTRUCTOR_PASSWORD. That adds an instructor, who
 is now the head. **The name mustn't be a member's already,** even an invited one's: starting with such
@@ -86,7 +96,7 @@ build added several instructors from the settings, the last of them is the head.
 ## Removing an instructor
 The head resets them, and discards the new code. Their password and sessions end, and so does every
 unused code that they got by inviting or resetting someone. The people whom those were for keep their
-place, role and fits, and can be invited or reset again. Anyone who has already joined stays in, so
+place, role and fits, and can be reset, or invited with `again`. Anyone who has already joined stays in, so
 look through `GET /members`, and reset any account that the instructor may have joined as.
 
 Older builds didn't record who got a code. So **a code that was already out when you installed this
@@ -96,7 +106,7 @@ build would also accept a canceled code, so none will start once this one has.
 ## Routes
 | Route | Who | What it does |
 |-|-|-|
-| `POST /members` | Instructors | Invites a `name` in a `role`, student or instructor. Hand them the reply's `code`, which works once, within a week |
+| `POST /members` | Instructors | Invites a new `name` in a `role`, student or instructor, or with `again` a member who has no password. Hand them the reply's `code`, which works once, within a week |
 | `POST /join` | Anyone | Sets a `password`, given a `code` |
 | `POST /login` | Anyone | Gives a bearer `token` and the member's `id`, for a `name` and `password` |
 | `POST /logout`, `PUT /password` | Members | Ends the session, or replaces `old_password` with `password` |

@@ -18,7 +18,7 @@ pub fn add_routes(edit router: http.Router<Text>) {
   router.read("GET /members", list_members)
   router.write("POST /logout", log_out)
 
-  // A code is never stored, so a retry can't be sent the same one. It gets a new one.
+  // A code is never stored, so a retry can't be sent the same one. It counts as a new request.
   router.change("POST /members", invite, key: :ignored)
   router.change("POST /members/:id/reset", reset_password, key: :ignored)
 
@@ -95,10 +95,30 @@ fn invite(instructor: Staff<Text>, edit tx: Tx, invitation: Invitation) -> Respo
     any codes.issue(_, _, _, _) returned issued { issued.0.id == id }
   }
 
+  if not invitation.again {
+    // This fails with 409 `taken` if the name is a member's, even one who has no password.
+    _ = members.add_account(edit tx, invitation.name, members.no_password(), accounts)
+  } else if not is_taken(edit tx, invitation.name) {
+    fail error.not_found()
+  }
+
   (member, code) = codes.issue(edit tx, instructor, invitation.name, accounts)
   rank = Int(invitation.role)
   members.set_role(edit tx, member.id, rank, members.as_staff(instructor), accounts)
   reply_with(201, members.Member { ..member, role: rank }).with_token("code", code)
+}
+
+// Only the library knows how it compares names, so this tries to add the member, and undoes that.
+fn is_taken(edit tx: Tx, name: Str) -> Bool {
+  tx.savepoint(trial => {
+    _ = members.add_account(edit trial, name, members.no_password(), accounts)
+    trial.rollback()
+  }) catch e {
+    if e.code is not ("taken" | "bad_name") { fail e }
+    return e.code == "taken"
+  }
+
+  false
 }
 
 // Ends the password, sessions and unused codes of someone of a lower rank, and invites them again.

@@ -108,7 +108,7 @@ test "resetting an instructor cancels their unused codes for good, and nobody el
     kept = [helpers.invite(ta, "spare", "instructor"), helpers.invite(ta, "eve"), reset(ta, ann_id)]
     cy = enroll(ta, "cy")
     _ = helpers.invite(ta, "dee")
-    for_dee = helpers.invite(prof, "dee")
+    for_dee = invite_again(prof, "dee")
     members = prof.get("/members").body
 
     for_ta = reset(prof, ta_id)
@@ -125,7 +125,7 @@ test "resetting an instructor cancels their unused codes for good, and nobody el
     for code in kept { expect is_canceled(code) }
 
     ta_again = helpers.log_in("ta")
-    for code in [helpers.invite(ta_again, "eve"), reset(ta_again, ann_id)] {
+    for code in [invite_again(ta_again, "eve"), reset(ta_again, ann_id)] {
       expect use_code(code).status() == 204
     }
 
@@ -190,7 +190,7 @@ test "an invitation that's renewed during its old holder's reset works" {
     (ta, tb) = (enroll(prof, "ta", "instructor"), enroll(prof, "tb", "instructor"))
     (first, ta_id) = (helpers.invite(ta, "dee"), id_of("ta"))
     (for_ta, renewed) =
-      simulate(only: [], () => tasks.all(() => reset(prof, ta_id), () => helpers.invite(tb, "dee")))
+      simulate(only: [], () => tasks.all(() => reset(prof, ta_id), () => invite_again(tb, "dee")))
 
     expect for_ta.status() == 200 and is_canceled(first) and use_code(renewed).status() == 204
   })
@@ -283,7 +283,7 @@ test "`again` renews the invitation of a member who has no password, and adds no
 
     members = prof.get("/members").body
     expect refusal_in(invite_again(prof, "bob")) == "409 taken"
-    expect invite_again(prof, "nobody").status() == 404
+    for name in ["nobody", "", "cy\u{0}"] { expect invite_again(prof, name).status() == 404 }
     expect prof.get("/members").body == members
   })
 }
@@ -300,5 +300,24 @@ test "of the invitations for one name that are sent at once, just one is accepte
     accepted = replies.filter(reply => reply.status() == 201)
     expect accepted.size == 1 and replies.count(reply => refusal_in(reply) == "409 taken") == 7
     expect use_code(accepted[0]).status() == 204
+  })
+}
+
+test "with or without `again`, names are the same only if they differ just in case" {
+  with_server(() => {
+    prof = helpers.log_in("prof")
+    for (name, namesake) in [("Zoë", "ZOË"), ("Ωmega", "ωMEGA"), ("ann@uni.edu", "Ann@Uni.edu")] {
+      id = helpers.invite(prof, name).text_at("id")
+      _ = reset(prof, id)
+      expect refusal_in(helpers.invite(prof, namesake)) == "409 taken"
+      renewed = invite_again(prof, namesake)
+      expect renewed.text_at("id") == id and renewed.text_at("name") == name
+    }
+
+    for (name, other) in [("Strauß", "STRAUSS"), ("ipek", "İpek")] {
+      expect helpers.invite(prof, name).status() == 201
+      expect invite_again(prof, other).status() == 404
+      expect helpers.invite(prof, other).status() == 201
+    }
   })
 }

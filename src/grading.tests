@@ -1,8 +1,8 @@
 import keys
 import server/scenarios
 import ./helpers {
-  add_site, enroll, id_of, invite, line, log_in, put_reference, send_fit, table_in, test_keys,
-  with_server,
+  add_site, enroll, id_of, invite, invite_again, line, log_in, put_reference, send_fit, table_in,
+  test_keys, with_server,
 }
 
 with scenarios
@@ -46,7 +46,7 @@ test "a student who becomes an instructor keeps their row wherever they have fit
     _ = prof.post("/sites/{site}/lock", "")
 
     _ = prof.post("/members/{id_of("ann")}/reset", "")
-    expect invite(prof, "ann", "instructor").text_at("role") == "instructor"
+    expect invite_again(prof, "ann", "instructor").text_at("role") == "instructor"
     expect table_in(prof.get("/means.csv"))[1..] == [
       "Dike|false||no_lines|0|0||||",
       "Flow 1|true||found|1|0|100|400||",
@@ -63,7 +63,7 @@ test "the tables of marks and grades have the sites and students that the table 
     for site in [flow, dike] { _ = put_reference(prof, site, 50, [line("a", 0, 0)]) }
     for site in [flow, sill] { _ = send_fit(ann, site, "a", 1790, 0) }
     _ = prof.post("/members/{id_of("ann")}/reset", "")
-    _ = invite(prof, "ann", "instructor")
+    _ = invite_again(prof, "ann", "instructor")
 
     expect table_in(prof.get("/marks.csv"))[1..]
       == ["'=Dike|bo|a|||missing", "Flow 1|ann|a|1|1790|reversed", "Flow 1|bo|a|||missing"]

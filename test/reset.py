@@ -12,8 +12,9 @@ PSQL = ["psql", "-qAt", "-v", "ON_ERROR_STOP=1", os.environ["DATABASE_URL"]]
 CODES = int(os.environ.get("CODES", 2000))
 
 
-def invite(instructor, name):
-    return call(instructor["token"], "POST", "/members", {"name": name, "role": "student"})
+def invite(instructor, name, again=False):
+    invitation = {"name": name, "role": "student", "again": again}
+    return call(instructor["token"], "POST", "/members", invitation)
 
 
 def check_canceled(invitation):
@@ -44,7 +45,7 @@ def stalled_invitation(prof):
     assistant = enroll(prof, "stalled", "instructor")
     eve = invite({"token": prof}, "eve")
     with ThreadPoolExecutor(2) as pool, holding(eve):
-        invitation = pool.submit(invite, assistant, "eve")
+        invitation = pool.submit(invite, assistant, "eve", again=True)
         wait_for_queue(1)
         reset = pool.submit(call, prof, "POST", f"/members/{assistant['id']}/reset")
         wait_for_queue(2)
