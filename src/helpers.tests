@@ -97,8 +97,15 @@ pub fn plane(specimen: Str, declination: Int, inclination: Int) -> ReferenceFit 
   ReferenceFit { specimen, kind: "plane", declination, inclination }
 }
 
-pub fn put_reference(by: TestClient, site: Int, tolerance: Int, fits: [ReferenceFit]) -> Reply {
-  body = json.object().put("tolerance", tolerance).put("fits", fits)
+pub fn put_reference(
+  by: TestClient,
+  site: Int,
+  tolerance: Int,
+  fits: [ReferenceFit],
+  drop: [Text] = [],
+) -> Reply {
+  var body = json.object().put("tolerance", tolerance).put("fits", fits)
+  if not drop.is_empty() { body = body.put("drop", drop) }
   by.put("/sites/{site}/reference", body.finish())
 }
 

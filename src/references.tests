@@ -1,6 +1,6 @@
 import keys
 import tasks
-import server/scenarios { wait }
+import server/scenarios { Reply, wait }
 import ./helpers {
   add_site, enroll, id_of, line, log_in, plane, send_fit, put_reference, refusal_in, test_keys,
   with_server,
@@ -178,3 +178,35 @@ test "releases that race one another and the lock all give one time, or find the
     }
   })
 }
+
+test "a correction that leaves out a specimen is refused, unless it drops that one by name" {
+  with_server(() => {
+    prof = log_in("prof")
+    (ann, site) = (enroll(prof, "ann"), add_site(prof, "Flow 1"))
+    (a, b, c) = (line("a", 100, 500), line("b", 100, 500), line("c", 100, 700))
+    for fit in [a, b, c] { _ = send_fit(ann, site, fit.specimen, 100, fit.inclination) }
+    saved = put_reference(prof, site, 50, [a, b, line("c", 100, 500)])
+    helpers.lock_and_release(prof, site)
+    marks_path = "/sites/{site}/marks/{id_of("ann")}"
+    marks = ann.get(marks_path)
+    expect grade_in(marks) == "2 of 3"
+
+    drops: List<List<Text>> = [[], ["a"], ["a", "a", "B", "b ", "c", "d"]]
+    for drop in drops {
+      expect refusal_in(put_reference(prof, site, 60, [c], drop)) == "409 specimen_left_out"
+    }
+
+    expect refusal_in(put_reference(prof, site, 60, [line("z", 0, 0)])) == "400 unknown_specimen"
+    expect refusal_in(put_reference(prof, site, 60, [c, c])) == "400 repeated_specimen"
+    expect prof.get("/sites/{site}/reference").body == saved.body
+    expect ann.get(marks_path).body == marks.body
+
+    expect put_reference(prof, site, 50, [a, b, c]).status() == 200
+    expect grade_in(ann.get(marks_path)) == "3 of 3"
+    expect put_reference(prof, site, 50, [c], drop: ["a", "b", "c", "z"]).status() == 200
+    expect grade_in(ann.get(marks_path)) == "1 of 1"
+    expect put_reference(prof, site, 50, [c], drop: ["", "\u{0}"]).status() == 200
+  })
+}
+
+fn grade_in(marks: Reply) -> Text { "{marks.int_at("matches")} of {marks.int_at("out_of")}" }
