@@ -24,8 +24,8 @@ type Near50 = Int where 49 <= it <= 52
 
 data Work { student: Student, site: Site, specimen: Specimen, kind: Kind, deviation: Near50 }
 
-// The kind of fit that a reference has for each specimen, if any.
-data Answers { kinds: [Kind?; 3], tolerance: Tolerance }
+// The kind of fit that a reference has for each specimen, if any, and whether `drop` names it.
+data Answers { kinds: [Kind?; 3], drops: [Bool; 3], tolerance: Tolerance }
 
 type Action =
   | submit(Work)
@@ -96,9 +96,12 @@ fn Class.set_reference(edit self, at: Site, answers: Answers) {
   })
 
   edit site = @sites[Int(at)]
-  reply = helpers.put_reference(@prof, site.id, answers.tolerance, fits.reversed())
-  expect reply.status() == if fits.is_empty() { 400 } else { 200 }
-  if fits.is_empty() { return }
+  drop: List<Text> = Specimen.all.filter(one => answers.drops[Int(one)]).map(one => one.name)
+  named = drop + fits.map(fit => fit.specimen)
+  is_whole = site.reference.all(fit => named.has(fit.specimen))
+  reply = helpers.put_reference(@prof, site.id, answers.tolerance, fits.reversed(), drop)
+  expect reply.status() == if fits.is_empty() { 400 } else if is_whole { 200 } else { 409 }
+  if reply.status() != 200 { return }
   site.reference = fits
   site.tolerance = answers.tolerance
 }
@@ -365,7 +368,12 @@ test "they agree through a long term of revisions" {
     if step % 7 == 3 {
       var kinds: [Kind?; 3] = [kind, :line, :line]
       kinds[step % 3] = if step % 2 == 0 { none } else { :plane }
-      actions.push(:set_reference(site, Answers { kinds, tolerance: 900 - 10 * step }))
+
+      // Each is sent with nothing dropped, and then with the specimen that it may leave out.
+      var answers = Answers { kinds, drops: [false; 3], tolerance: 900 - 10 * step }
+      actions.push(:set_reference(site, answers))
+      answers.drops[step % 3] = true
+      actions.push(:set_reference(site, answers))
     }
 
     if step is 40 | 50 {

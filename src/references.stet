@@ -96,7 +96,7 @@ fn show_reference(user: MaybeStaff<Text>, request: Request, id: Int) -> Referenc
 
 data NewFit is Json { specimen: Text, kind: Kind, declination: Int, inclination: Inclination }
 type NewFits = List<NewFit> where not it.is_empty(), "must have at least one fit"
-data NewReference is Json { tolerance: Tolerance, fits: NewFits }
+data NewReference is Json { tolerance: Tolerance, fits: NewFits, drop: List<Text> = [] }
 
 data Prepared { site_id: Int, reference: Reference, reply: ReferenceView }
 

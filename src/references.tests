@@ -1,6 +1,6 @@
 import keys
 import tasks
-import server/scenarios { Reply, wait }
+import server/scenarios { Reply, TestClient, wait }
 import ./helpers {
   add_site, enroll, id_of, line, log_in, plane, send_fit, put_reference, refusal_in, test_keys,
   with_server,
@@ -210,3 +210,64 @@ test "a correction that leaves out a specimen is refused, unless it drops that o
 }
 
 fn grade_in(marks: Reply) -> Text { "{marks.int_at("matches")} of {marks.int_at("out_of")}" }
+
+test "of two first references that are sent at once, one is saved and the other refused" {
+  with_server(() => {
+    prof = log_in("prof")
+    (ta, site) = (enroll(prof, "ta", "instructor"), add_site(prof, "Flow 1"))
+    (first, second) = simulate(
+      only: [],
+      () => tasks.all(
+        () => put_reference(prof, site, 50, [line("a", 100, 500)]),
+        () => put_reference(ta, site, 50, [line("b", 100, 500)]),
+      ),
+    )
+
+    (saved, refused) = if first.status() == 200 { (first, second) } else { (second, first) }
+    expect saved.status() == 200 and refusal_in(refused) == "409 specimen_left_out"
+    expect prof.get("/sites/{site}/reference").body == saved.body
+  })
+}
+
+type Core = a | b | c
+
+// A PUT has a fit for `first` and for each of `others`.
+data Put { first: Core, others: Set<Core>, drop: Set<Core> }
+
+fn Put.cores(self) -> Set<Core> { @others.union(Set.of([@first])) }
+
+fn Put.send(self, by: TestClient, site: Int) -> Reply {
+  fits = @cores().map(core => line(core.name, 100, 500))
+  put_reference(by, site, 50, fits, @drop.map(core => Text(core.name)))
+}
+
+test "no specimen leaves a reference unless it's dropped, even in a race" (
+  earlier: Put?,
+  racing: [Put; 2],
+) {
+  set_time_limit(120s)
+  with_server(() => {
+    prof = log_in("prof")
+    (senders, site) = ([prof, enroll(prof, "ta", "instructor")], add_site(prof, "Flow 1"))
+    var had = Set<Core>(), dropped = Set<Core>(), references = List<Text>()
+    if earlier is some(put) {
+      references.push(put.send(prof, site).body)
+      had = put.cores()
+    }
+
+    replies = simulate(only: [], () => tasks.map([0, 1], at => racing[at].send(senders[at], site)))
+    for at, reply in replies {
+      if reply.status() == 200 {
+        references.push(reply.body)
+        had.add_all(racing[at].cores())
+        dropped.add_all(racing[at].drop)
+      } else {
+        expect refusal_in(reply) == "409 specimen_left_out"
+      }
+    }
+
+    reference = prof.get("/sites/{site}/reference")
+    expect references.has(reference.body)
+    for core in had.difference(dropped) { expect reference.contains(`"specimen":"` + core.name) }
+  })
+}
