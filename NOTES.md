@@ -33,6 +33,8 @@
 15. Only a locked site that has a reference is released, and a release is for good.
 16. Where a search gives a latest fit an angle and a verdict, they're those of its mark.
 17. An invitation without `again` never changes an existing member or ends their code.
+18. A specimen leaves a reference only by a request that names it in `drop`, even when instructors
+    send references at once.
 
 ## Other rules
 - A portal serves one class, and any of its instructors may edit, lock or release any site, and
@@ -60,7 +62,8 @@
   deviation or a limit outside 0 to 900, is refused.
 - A site has at most 200 specimens, and a student at most 2,000 fits at a site, counting revisions.
 - A request has at most 64 KiB, so a long list of long names may have to be added in parts. A
-  reference can't be sent in parts, so it may have 512 KiB, which holds 200 of the longest names.
+  reference can't be sent in parts, so it may have 512 KiB, which holds 200 of the longest names
+  in both `fits` and `drop`.
 - A member's searches, means and reads of references and marks take turns. One that has waited for
   20 seconds is refused with 429.
 - A site has both a class's mean and each student's. A student's has only their fits. The class's

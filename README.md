@@ -51,6 +51,13 @@ works even after the lock or the release. Students see nothing of it until you r
     as $PROF /grades.csv
     as $PROF /sites/1/release -X POST
 
+To correct one fit, send them all. A PUT that leaves out a specimen of the current reference gets 409
+`specimen_left_out` and changes nothing, unless its `drop` names each one that it leaves out. Any other
+name in `drop` has no effect. A dropped fit is gone for good, as b is here:
+
+    as $PROF /sites/1/reference -X PUT --json '{"tolerance":50,"drop":["b"],"fits":[
+      {"specimen":"a","kind":"line","declination":1850,"inclination":-430}]}'
+
 A student gets a mark for each specimen in the reference, by their latest fit for it. Its `angle` is
 between two lines (0 to 1800), between two planes' nearer poles (0 to 900), or from a line to a great
 circle (0 to 900). Its `verdict` goes by the rounded angle, and is the first of these that applies:
@@ -119,7 +126,7 @@ build would also accept a canceled code, so none will start once this one has.
 | `POST /sites/:id/fits` | Students | Submits or revises a fit. For a plane, the direction is its pole. Send an `idempotency-key` header to retry safely |
 | `GET /sites/:id/mean` | Members | The class's mean. A student gets 403 `site_open` until the site is locked |
 | `GET /sites/:id/means/:student_id` | That student, instructors | The mean of one student's fits |
-| `PUT /sites/:id/reference` | Instructors | Replaces the reference with a `tolerance` and one or more `fits`, each for a different specimen and with no deviation. It answers as the GET does |
+| `PUT /sites/:id/reference` | Instructors | Replaces the reference with a `tolerance` and one or more `fits`, each for a different specimen and with no deviation. `drop` has to name each specimen that it removes. It answers as the GET does |
 | `POST /sites/:id/release` | Instructors | Shows students the reference and their own marks, for good. It gets 409 `site_open` until the site is locked, and then 409 `no_reference` if it has none |
 | `GET /sites/:id/reference` | Members | The `tolerance`, the `fits` in the order of the site's specimens, and their `mean` |
 | `GET /sites/:id/marks/:student_id` | That student, instructors | One student's `marks`, `matches`, `out_of` and `mean_angle` |

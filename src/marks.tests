@@ -141,7 +141,8 @@ fn without_marks(fits: Reply) -> List<Text> {
 
 fn Course.correct_reference(self) {
   (means, fits) = (@prof.get("/means.csv"), @prof.get("/fits.csv"))
-  expect put_reference(@prof, 1, 29, [plane("c", 1000, 0)]).text_at("mean.status") == "no_lines"
+  corrected = put_reference(@prof, 1, 29, [plane("c", 1000, 0)], drop: ["a", "b", "d"])
+  expect corrected.text_at("mean.status") == "no_lines"
   reply = marks_of(@ann, 1, "ann")
   expect marks_in(reply) == ["c 3 30 off"] and totals_in(reply) == "0 1 null"
   expect @prof.get("/means.csv").body == means.body

@@ -23,7 +23,8 @@ pub fn add_routes(edit router: http.Router<Text>) {
     group.read("GET /sites/:id/reference", show_reference)
   })
 
-  // A reference is sent whole. 200 of the longest names take 260 KB, if each character is escaped.
+  // A reference is sent whole. 200 of the longest names take 260 KB, if each character is escaped,
+  // and 240 KB more in `drop`.
   router.with(http.Options { cpu: 10s, max_body: 512 << 10 }, group => {
     group.change_after("PUT /sites/:id/reference", prepare, set_reference)
   })
@@ -98,7 +99,7 @@ data NewFit is Json { specimen: Text, kind: Kind, declination: Int, inclination:
 type NewFits = List<NewFit> where not it.is_empty(), "must have at least one fit"
 data NewReference is Json { tolerance: Tolerance, fits: NewFits, drop: List<Text> = [] }
 
-data Prepared { site_id: Int, reference: Reference, reply: ReferenceView }
+data Prepared { site_id: Int, reference: Reference, drop: List<Text>, reply: ReferenceView }
 
 // This runs before the transaction, so that a slow mean holds neither a connection nor the site's
 // turn. What it checks stays true, since sites and specimens are never renamed or removed.
@@ -115,7 +116,8 @@ fn prepare(
   })
 
   reference = new.checked_against(specimens)
-  Prepared { site_id: id, reply: request.compute(() => reference.view()), reference }
+  reply = request.compute(() => reference.view())
+  Prepared { site_id: id, reference, drop: new.drop, reply }
 }
 
 // Fails with 400 unless each fit is for a different one of these specimens.
@@ -143,8 +145,24 @@ data FitRow is Row { site_id: Int, specimen_id: Int, kind: Kind, direction: Dire
 fn set_reference(instructor: Staff<Text>, edit tx: Tx, prepared: Prepared) -> ReferenceView {
   claim never uses mean.combine
 
-  Prepared { site_id, reference, reply } = prepared
+  Prepared { site_id, reference, drop, reply } = prepared
   _ = sites.find_to_change(edit tx, instructor, site_id)  // This takes the site's turn.
+
+  // This is read in that turn, so it has any reference that was saved while this one waited.
+  fits = access.reference_fits_to_edit(instructor)
+  current = tx.all<Text>("""
+    select specimen.name
+    from {fits} fit join {access.specimens()} specimen on specimen.id = fit.specimen_id
+    where fit.site_id = {site_id}
+    """)
+  named = Set.of(drop + reference.fits.map(fit => fit.specimen))
+  if not current.all(specimen => named.has(specimen)) {
+    fail error.conflict(
+      "each specimen of the current reference needs a fit, or has to be named in drop",
+      code: "specimen_left_out",
+    )
+  }
+
   tx.execute("""
     insert into {access.references_to_edit(instructor)} (site_id, tolerance)
     values ({site_id}, {reference.tolerance})
@@ -155,7 +173,6 @@ fn set_reference(instructor: Staff<Text>, edit tx: Tx, prepared: Prepared) -> Re
     FitRow { site_id, specimen_id: fit.specimen_id, kind: fit.kind, direction: fit.direction }
   })
 
-  fits = access.reference_fits_to_edit(instructor)
   tx.execute("delete from {fits} where site_id = {site_id}")
   _ = tx.insert_all(fits, rows)
   reply

@@ -47,7 +47,8 @@ test "a reference is replaced whole, even after the lock, and other sites keep t
     _ = put_reference(prof, flow, 50, [line("a", 100, 500), line("b", 0, 520)])
     _ = prof.post("/sites/{flow}/lock", "")
 
-    reply = put_reference(enroll(prof, "ta", "instructor"), flow, 0, [plane("b", 1000, 0)])
+    ta = enroll(prof, "ta", "instructor")
+    reply = put_reference(ta, flow, 0, [plane("b", 1000, 0)], drop: ["a"])
     expect reply.int_at("tolerance") == 0 and reply.int_at("fits.size") == 1
     expect reply.text_at("mean.status") == "no_lines"
     expect prof.get("/sites/{flow}/reference").body == reply.body
@@ -94,7 +95,7 @@ test "a late retry of a reference doesn't undo its correction" {
     prof = log_in("prof")
     (retrying, site) = (prof.with_header("idempotency-key", "first"), add_site(prof, "Flow 1"))
     first = put_reference(retrying, site, 50, [line("a", 100, 500)])
-    corrected = put_reference(prof, site, 20, [line("b", 0, 520)])
+    corrected = put_reference(prof, site, 20, [line("b", 0, 520)], drop: ["a"])
     expect put_reference(retrying, site, 50, [line("a", 100, 500)]).body == first.body
     expect prof.get("/sites/{site}/reference").body == corrected.body
   })
@@ -108,8 +109,8 @@ test "references that are set at once are never mixed, for a reader or in the en
     (second, third, meanwhile) = simulate(
       only: [],
       () => tasks.all(
-        () => put_reference(prof, site, 20, [line("a", 20, 0), line("b", 20, 0)]),
-        () => put_reference(ta, site, 30, [line("c", 30, 0)]),
+        () => put_reference(prof, site, 20, [line("a", 20, 0), line("b", 20, 0)], drop: ["c"]),
+        () => put_reference(ta, site, 30, [line("c", 30, 0)], drop: ["a", "b"]),
         () => prof.get("/sites/{site}/reference"),
       ),
     )
@@ -146,7 +147,8 @@ test "only a locked site with a reference is released, and students then read th
     }
 
     expect ann.get("/sites").text_at("items.0.released_at") == released.text_at("released_at")
-    corrected = put_reference(prof, flow, 20, [plane("b", 0, 0)])
+    corrected = put_reference(prof, flow, 20, [plane("b", 0, 0)], drop: ["a"])
+    expect corrected.status() == 200
     expect ann.get(path).body == corrected.body
     expect ann.get("/sites/{dike}/reference").body == hidden.body
   })

@@ -325,10 +325,11 @@ test "a search that races a new reference goes wholly by the old one or the new 
     course = Course.new()
     course.set_reference(50)
     before = course.prof.get("/fits?sort=-angle")
+    fits = [line("a", 100, 510), line("e", 0, 0)]
     (_, meanwhile) = simulate(
       only: [],
       () => tasks.all(
-        () => put_reference(course.prof, 1, 200, [line("a", 100, 510), line("e", 0, 0)]),
+        () => put_reference(course.prof, 1, 200, fits, drop: ["b", "c", "d"]),
         () => course.prof.get("/fits?sort=-angle"),
       ),
     )

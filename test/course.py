@@ -182,7 +182,14 @@ def longest_names(prof):
     for at in range(0, len(names), 50):
         call(prof, "POST", f"/sites/{site}/specimens", {"specimens": names[at:at + 50]})
     reference = slow_reference(names)
-    assert call(prof, "PUT", f"/sites/{site}/reference", reference)["fits"] == reference["fits"]
+    path = f"/sites/{site}/reference"
+    for body in (reference, reference | {"drop": names}):
+        assert call(prof, "PUT", path, body)["fits"] == reference["fits"]
+
+    first = slow_reference(names[:1])
+    refusal = call(prof, "PUT", path, first | {"drop": names[:-1]}, expect=(409,))
+    assert refusal["code"] == "specimen_left_out", refusal
+    assert call(prof, "PUT", path, first | {"drop": names})["fits"] == first["fits"]
 
 
 def main():
