@@ -321,3 +321,20 @@ test "with or without `again`, names are the same only if they differ just in ca
     }
   })
 }
+
+test "only the head invites anyone as an instructor" {
+  with_server(() => {
+    prof = helpers.log_in("prof")
+    ta = enroll(prof, "ta", "instructor")
+    for_di = helpers.invite(ta, "di")
+    members = prof.get("/members").body
+    for name in ["ta2", "di", "ta", "prof", ""] {
+      expect is_outranked(helpers.invite(ta, name, "instructor"))
+      expect is_outranked(invite_again(ta, name, "instructor"))
+    }
+
+    expect prof.get("/members").body == members and use_code(for_di).status() == 204
+    expect try_login("di", "di's password").text_at("role") == "student"
+    expect helpers.invite(prof, "ta2", "instructor").status() == 201
+  })
+}
