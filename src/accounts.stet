@@ -95,6 +95,11 @@ fn invite(instructor: Staff<Text>, edit tx: Tx, invitation: Invitation) -> Respo
     any codes.issue(_, _, _, _) returned issued { issued.0.id == id }
   }
 
+  // Nobody but the head gives anyone more than a student's role.
+  claim before members.set_role(_, _, role, _, _) {
+    role == Int(Role.student) or instructor.role >= head_rank
+  }
+
   if not invitation.again {
     // This fails with 409 `taken` if the name is a member's, even one who has no password.
     _ = members.add_account(edit tx, invitation.name, members.no_password(), accounts)

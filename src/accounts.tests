@@ -338,3 +338,23 @@ test "only the head invites anyone as an instructor" {
     expect helpers.invite(prof, "ta2", "instructor").status() == 201
   })
 }
+
+test "an assistant's code for a student never opens the account that the head promotes meanwhile" {
+  with_server(() => {
+    prof = helpers.log_in("prof")
+    ta = enroll(prof, "ta", "instructor")
+    id = helpers.invite(ta, "di").text_at("id")
+    (promoted, renewed, for_reset) = simulate(
+      only: [],
+      () => tasks.all(
+        () => invite_again(prof, "di", "instructor"),
+        () => invite_again(ta, "di"),
+        () => reset(ta, id),
+      ),
+    )
+
+    for reply in [renewed, for_reset] { expect is_outranked(reply) or is_canceled(reply) }
+    expect use_code(promoted).status() == 204
+    expect try_login("di", "di's password").text_at("role") == "instructor"
+  })
+}

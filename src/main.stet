@@ -60,6 +60,10 @@ claim never uses members.set_password except [accounts.reset_password]
 // A member's code is replaced only by an invitation or a reset, and each has claims of its own.
 claim never uses codes.issue except [accounts.invite, accounts.reset_password]
 
+// Only an invitation and the settings give anyone a role.
+claim never uses members.set_role except [accounts.invite, accounts.step_down]
+claim never uses members.add_admin_from_env_with except [accounts.appoint_head]
+
 // Only a handover at startup can change an account without outranking it.
 claim never uses members.allowed_by_app except [accounts.appoint_head]
 

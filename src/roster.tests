@@ -44,7 +44,7 @@ fn Roster.new() -> Roster {
     roster.join(name)
   }
 
-  roster.invite(Invitation { by: :ta, whom: :bo, role: :instructor })
+  roster.invite(Invitation { by: :ta, whom: :bo, role: :student })
   roster.reset(:tb, :ann)
   roster
 }
@@ -84,6 +84,8 @@ fn Roster.invite(edit self, invitation: Invitation) {
 
   if @members[by].role == :student {
     expect reply.status() == 403
+  } else if role == :instructor and by != @head {
+    expect refusal_in(reply) == "403 outranked"
   } else if again and not @members.has(whom) {
     expect reply.status() == 404
   } else if @members.get(whom) is some(member) and (not again or member.session is not none) {
