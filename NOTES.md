@@ -35,6 +35,7 @@
 17. An invitation without `again` never changes an existing member or ends their code.
 18. A specimen leaves a reference only by a request that names it in `drop`, even when instructors
     send references at once.
+19. Only the head's invitations and the settings make anyone an instructor.
 
 ## Other rules
 - A portal serves one class, and any of its instructors may edit, lock or release any site, and

@@ -96,15 +96,17 @@ Restart the portal with a new INSTRUCTOR_NAME and an INSTRUCTOR_PASSWORD. That a
 is now the head. **The name mustn't be a member's already,** even an invited one's: starting with such
 a name, or with none, doesn't change who the head is.
 
-Only the head can reset another instructor or invite one again, and nobody can reset the head. An
-earlier head is an ordinary instructor, and keeps their access until they're removed. If an older
-build added several instructors from the settings, the last of them is the head.
+Only the head can invite anyone as an instructor, reset an instructor or invite one again. Any other
+instructor gets 403 `outranked`, and nobody can reset the head. An earlier head is an ordinary
+instructor, and keeps their access until they're removed. If an older build added several instructors
+from the settings, the last of them is the head.
 
 ## Removing an instructor
 The head resets them, and discards the new code. Their password and sessions end, and so does every
 unused code that they got by inviting or resetting someone. The people whom those were for keep their
 place, role and fits, and can be reset, or invited with `again`. Anyone who has already joined stays in, so
-look through `GET /members`, and reset any account that the instructor may have joined as.
+look through `GET /members`, and reset any account that the instructor may have joined as. That may be
+an instructor's if they were once the head, or invited it under an older build, which let them.
 
 Older builds didn't record who got a code. So **a code that was already out when you installed this
 one may work until its week is up,** unless you invite or reset the person that it's for. An older
@@ -113,7 +115,7 @@ build would also accept a canceled code, so none will start once this one has.
 ## Routes
 | Route | Who | What it does |
 |-|-|-|
-| `POST /members` | Instructors | Invites a new `name` in a `role`, student or instructor, or with `again` a member who has no password. Hand them the reply's `code`, which works once, within a week |
+| `POST /members` | Instructors | Invites a new `name` in a `role`, or with `again` a member who has no password. The role is student, or for the head also instructor. Hand them the reply's `code`, which works once, within a week |
 | `POST /join` | Anyone | Sets a `password`, given a `code` |
 | `POST /login` | Anyone | Gives a bearer `token` and the member's `id`, for a `name` and `password` |
 | `POST /logout`, `PUT /password` | Members | Ends the session, or replaces `old_password` with `password` |

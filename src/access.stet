@@ -24,6 +24,19 @@ pub fn Role.of_rank(rank: Int) -> Role {
   if rank >= Int(Role.instructor) { :instructor } else { :student }
 }
 
+// The library lets a member reset, or invite again, only those of a lower rank. So one instructor,
+// the head, has a rank above the rest.
+pub const head_rank = Int(Role.instructor) + 1
+
+// The library would let any instructor invite another, whose account would outlast their own reset.
+pub fn check_may_invite(instructor: Staff<Text>, role: Role) {
+  claim if succeeds { role == :student or instructor.role >= head_rank }
+
+  if role == :instructor and instructor.role < head_rank {
+    fail error.forbidden("only the head invites instructors", code: "outranked")
+  }
+}
+
 // Instructors outrank students, but their fits mustn't enter the class's means.
 pub check Student { by: SignedIn<Text> }
 

@@ -9,7 +9,7 @@ import server/http { Anyone, NoLimit, Request, Response, SignedIn, Staff }
 import server/members
 import server/members_sql
 import server/verbs { Verbs }
-import ./access { Role }
+import ./access { Role, head_rank }
 import ./codes
 
 const accounts = members_sql.Accounts {}
@@ -29,10 +29,6 @@ pub fn add_routes(edit router: http.Router<Text>) {
     group.write("PUT /password", change_password)
   })
 }
-
-// The library lets a member reset, or invite again, only those of a lower rank. So one instructor,
-// the head, has a rank above the rest.
-const head_rank = Int(Role.instructor) + 1
 
 // If the settings name someone new, adds them as the head.
 pub fn appoint_head() {
@@ -100,6 +96,7 @@ fn invite(instructor: Staff<Text>, edit tx: Tx, invitation: Invitation) -> Respo
     role == Int(Role.student) or instructor.role >= head_rank
   }
 
+  access.check_may_invite(instructor, invitation.role)
   if not invitation.again {
     // This fails with 409 `taken` if the name is a member's, even one who has no password.
     _ = members.add_account(edit tx, invitation.name, members.no_password(), accounts)

@@ -105,7 +105,7 @@ test "resetting an instructor cancels their unused codes for good, and nobody el
     _ = helpers.send_fit(ann, site, "a", 1850, -400)
     ta = enroll(prof, "ta", "instructor")
     (ann_id, ta_id) = (id_of("ann"), id_of("ta"))
-    kept = [helpers.invite(ta, "spare", "instructor"), helpers.invite(ta, "eve"), reset(ta, ann_id)]
+    kept = [helpers.invite(ta, "spare"), helpers.invite(ta, "eve"), reset(ta, ann_id)]
     cy = enroll(ta, "cy")
     _ = helpers.invite(ta, "dee")
     for_dee = invite_again(prof, "dee")
@@ -199,16 +199,22 @@ test "an invitation that's renewed during its old holder's reset works" {
 test "a new head can reset the old one, who is then an ordinary instructor for good" {
   with_server(() => {
     prof = helpers.log_in("prof")
-    (_, for_gus) = (enroll(prof, "ta", "instructor"), helpers.invite(prof, "gus"))
+    _ = enroll(prof, "ta", "instructor")
+    (for_gus, for_hal) = (helpers.invite(prof, "gus"), helpers.invite(prof, "hal", "instructor"))
+    spare = helpers.invite(prof, "spare", "instructor")
     restart_with("dean")
     dean = helpers.log_in("dean")
     (prof_id, ta_id, dean_id) = (id_of("prof"), id_of("ta"), id_of("dean"))
     expect prof.get("/means.csv").status() == 200
     expect is_outranked(reset(prof, ta_id)) and is_outranked(reset(prof, dean_id))
+    expect is_outranked(helpers.invite(prof, "ivy", "instructor"))
+    expect helpers.invite(dean, "ivy", "instructor").status() == 201
+    expect use_code(for_hal).status() == 204
+    expect try_login("hal", "hal's password").text_at("role") == "instructor"
 
     for_prof = reset(dean, prof_id)
     expect for_prof.status() == 200 and for_prof.text_at("role") == "instructor"
-    expect prof.get("/sites").status() == 401 and is_canceled(for_gus)
+    expect prof.get("/sites").status() == 401 and is_canceled(for_gus) and is_canceled(spare)
 
     expect use_code(for_prof).status() == 204
     restart_with("prof")
