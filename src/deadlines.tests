@@ -55,3 +55,70 @@ test "a date in a filter is that whole day in UTC, and a full time is a moment" 
     expect found(prof, "submitted_at <= 9999-12-31") == [1, 2, 3, 4]
   })
 }
+
+// One of `times`, or just its date.
+data Written { at: TimeIndex, is_date: Bool }
+type TimeIndex = Int where 0 <= it <= 3
+
+fn Written.text(self) -> Str {
+  if @is_date { times[@at][..10] } else { times[@at] }
+}
+
+// Compares a fit's time with this, by as much of it as is written. These texts sort as times do.
+fn Written.order_of(self, submitted: Str) -> Order {
+  (written, part) = (@text(), submitted[..@text().size])
+  if part < written { :before } else if part == written { :same } else { :after }
+}
+
+type Order = before | same | after
+
+// `swapped` says the same with its sides the other way round.
+table Sign | text: Str | swapped: Str | passes: [Order] {
+  equal    | "="       | "="          | [:same]
+  unequal  | "!="      | "!="         | [:before, :after]
+  less     | "<"       | ">"          | [:before]
+  at_most  | "<="      | ">="         | [:before, :same]
+  greater  | ">"       | "<"          | [:after]
+  at_least | ">="      | "<="         | [:same, :after]
+}
+
+type Condition =
+  | compare(Sign, Written)
+  | compare_swapped(Sign, Written)
+  | among(Written, List<Written>)
+  | negated(Condition)
+  | both(Condition, Condition)
+  | either(Condition, Condition)
+
+fn Condition.text(self) -> Text {
+  match self {
+    :compare(sign, written) => "submitted_at {sign.text} {written.text()}"
+    :compare_swapped(sign, written) => "{written.text()} {sign.swapped} submitted_at"
+    :among(first, rest) => "submitted_at in ({([first] + rest).map(one => one.text()).join(", ")})"
+    :negated(inner) => "not ({inner.text()})"
+    :both(left, right) => "({left.text()}) and ({right.text()})"
+    :either(left, right) => "({left.text()}) or ({right.text()})"
+  }
+}
+
+fn Condition.holds_of(self, submitted: Str) -> Bool {
+  match self {
+    :compare(sign, written) | :compare_swapped(sign, written) =>
+      sign.passes.has(written.order_of(submitted))
+    :among(first, rest) => ([first] + rest).any(one => one.order_of(submitted) == :same)
+    :negated(inner) => not inner.holds_of(submitted)
+    :both(left, right) => left.holds_of(submitted) and right.holds_of(submitted)
+    :either(left, right) => left.holds_of(submitted) or right.holds_of(submitted)
+  }
+}
+
+test "wherever a date is in a filter, a fit is compared by its day" (conditions: [Condition; 8]) {
+  set_time_limit(120s)
+  with_server(() => {
+    prof = set_up_fits()
+    for condition in conditions {
+      expect found(prof, condition.text())
+        == [1, 2, 3, 4].filter(id => condition.holds_of(times[id - 1]))
+    }
+  })
+}
