@@ -148,6 +148,13 @@ site_id, site, specimen, revision, kind, declination, inclination, deviation, is
 is_over_limit, submitted_at, angle and verdict. `angle = null` finds the fits that have none, and `<`,
 `<=`, `>` and `>=` never do. Verdicts sort alphabetically, and nulls sort last in both directions.
 
+**A date without a time means that whole day, in UTC,** in every comparison and in `in`. So
+`submitted_at <= 2027-01-07` finds the fits up to the end of 7 January, and `submitted_at > 2027-01-07`
+the late ones. A full time is one moment. For a deadline in another time zone, write the midnight that
+ends the day, with its offset. These are the fits that missed 7 January in California:
+
+    as $PROF /fits.csv -G --data-urlencode 'filter=submitted_at >= 2027-01-08T00:00:00-08:00'
+
 In a mean, `precision` is Fisher's k, and `cone` is the paper's α95. It has a direction only if its `status` is
 `found`. The others are `no_lines`, `undetermined` (the lines cancel out, or their mean is exactly a
 plane's pole) and `unsettled` (the points still moved after 100,000 rounds).

@@ -122,3 +122,29 @@ test "wherever a date is in a filter, a fit is compared by its day" (conditions:
     }
   })
 }
+
+test "a date is a whole day beside a time that's written out, too" {
+  with_server(() => {
+    prof = set_up_fits()
+    (date, evening) = ("2027-01-07", "2027-01-08T01:00:00+02:00")
+    for filter in ["{date} = {evening}", "{date} in ({evening})", "{evening} in ({date})"] {
+      expect found(prof, filter) == [1, 2, 3, 4]
+    }
+  })
+}
+
+test "a date counts as one term of a filter, and a fit's day isn't a field" {
+  with_server(() => {
+    prof = set_up_fits()
+    longest = List.filled(500, "submitted_at = 2027-01-07").join(" or ")
+    expect found(prof, longest) == [2, 3] and search(prof, "{longest} or id = 1").status() == 400
+    mixed = "submitted_at in (2027-01-06, 2027-01-08T00:00:00Z)"
+    expect found(prof, List.filled(166, mixed).join(" or ")) == [1, 4]
+
+    for bad in ["submitted_on = 2027-01-07", "id = 2027-01-07", "submitted_at in (2027-01-07, 1)"] {
+      expect search(prof, bad).status() == 400
+    }
+
+    expect search(prof, "", "submitted_on").status() == 400
+  })
+}
