@@ -1,0 +1,38 @@
+import keys
+import server/scenarios { Reply, anonymous }
+import ./helpers { add_site, enroll, ids_in, log_in, send_fit, table_in, with_server }
+
+with scenarios
+with Keys, keys.KeyChecks = helpers.test_keys()
+
+fn is_refused_for(reply: Reply, parameter: Str) -> Bool {
+  reply.status() == 400 and reply.text_at("field") == parameter
+}
+
+test "a search or a download names a parameter that it doesn't take, and goes by its own" {
+  with_server(() => {
+    prof = log_in("prof")
+    (ann, bob) = (enroll(prof, "ann"), enroll(prof, "bob"))
+    (flow, dike) = (add_site(prof, "Flow 1"), add_site(prof, "Dike"))
+    for specimen in ["a", "b", "c"] { _ = send_fit(ann, flow, specimen, 100, 500) }
+    _ = send_fit(bob, dike, "a", 100, 500)
+
+    expect is_refused_for(prof.get("/fits.csv?site_id=1"), "site_id")
+    expect is_refused_for(prof.get("/fits.csv?limit=3"), "limit")
+    expect is_refused_for(prof.get("/fits?fliter=is_latest"), "fliter")
+    expect is_refused_for(prof.get("/means.csv?site=1"), "site")
+    expect is_refused_for(prof.get("/marks.csv?site_id=1&student=ann"), "student")
+    expect is_refused_for(prof.get("/grades.csv?filter=is_latest"), "filter")
+    expect is_refused_for(ann.get("/fits?site_id=1"), "site_id")
+    expect ann.get("/means.csv?site=1").status() == 403
+    for path in ["/means.csv?site=1", "/fits?site=1"] {
+      expect anonymous().get(path).status() == 401
+    }
+
+    query = "filter=site_id+%3D+1&sort=-id"
+    expect table_in(prof.get("/fits.csv?{query}"))[1..].map(row => row[..1]) == ["3", "2", "1"]
+    first = prof.get("/fits?{query}&limit=2")
+    expect ids_in(first) == [3, 2]
+    expect ids_in(prof.get("/fits?{query}&limit=2&after={first.text_at("next")}")) == [1]
+  })
+}
