@@ -36,3 +36,45 @@ test "a search or a download names a parameter that it doesn't take, and goes by
     expect ids_in(prof.get("/fits?{query}&limit=2&after={first.text_at("next")}")) == [1]
   })
 }
+
+table Route | path: Str     | takes: [Str] {
+  search    | "/fits"       | ["filter", "sort", "limit", "after"]
+  fits      | "/fits.csv"   | ["filter", "sort"]
+  means     | "/means.csv"  | ["site_id"]
+  marks     | "/marks.csv"  | ["site_id"]
+  grades    | "/grades.csv" | ["site_id"]
+}
+
+// Each of these is taken by some route.
+table Known | good: Str {
+  filter    | "is_latest"
+  sort      | "id"
+  limit     | "2"
+  after     | ""
+  site_id   | "1"
+}
+
+test "every search and download refuses just the parameters that it doesn't take" (
+  known: Set<Known>,
+  other: Text?,
+  has_bad_values: Bool,
+) {
+  set_time_limit(120s)
+  var sent: List<(Text, Text)> =
+    known.map(one => (one.name, if has_bad_values { "%21" } else { one.good }))
+  if other is some(name) and Known.from_name(name) is none { sent.push((name, "1")) }
+  query = sent.map(((name, value)) => "{name.percent_encode()}={value}").join("&")
+
+  with_server(() => {
+    prof = log_in("prof")
+    _ = add_site(prof, "Flow 1")
+    for route in Route.all {
+      reply = prof.get("{route.path}?{query}")
+      if sent.first_where(((name, _)) => not route.takes.has(name)) is some((name, _)) {
+        expect is_refused_for(reply, name)
+      } else {
+        expect reply.status() == if has_bad_values and not sent.is_empty() { 400 } else { 200 }
+      }
+    }
+  })
+}
