@@ -132,7 +132,7 @@ build would also accept a canceled code, so none will start once this one has.
 | `POST /sites/:id/release` | Instructors | Shows students the reference and their own marks, for good. It gets 409 `site_open` until the site is locked, and then 409 `no_reference` if it has none |
 | `GET /sites/:id/reference` | Members | The `tolerance`, the `fits` in the order of the site's specimens, and their `mean` |
 | `GET /sites/:id/marks/:student_id` | That student, instructors | One student's `marks`, `matches`, `out_of` and `mean_angle` |
-| `GET /fits?filter=&sort=` | Members | Searches submissions. A student finds only their own |
+| `GET /fits?filter=&sort=&limit=&after=` | Members | Searches submissions. A student finds only their own |
 | `GET /fits.csv?filter=&sort=` | Instructors | Downloads all that a search finds |
 | `GET /means.csv?site_id=` | Instructors | Downloads each student's mean, and the class's with no student's name, for one site or all |
 | `GET /marks.csv?site_id=`, `GET /grades.csv?site_id=` | Instructors | Downloads each mark, or each student's totals, for one site or all. Sites with no reference are left out |
@@ -140,7 +140,12 @@ build would also accept a canceled code, so none will start once this one has.
 For a reference or their own marks, a student gets 403 `not_released` until the site is released.
 Otherwise both reads give 404 `no_reference` if it has none.
 
-`GET /sites` and `GET /fits` give up to 100 `items`. For more, send the reply's `next` as `after`.
+`GET /sites` and `GET /fits` give up to 100 `items`, or a smaller `limit`. For more, send the reply's
+`next` as `after`.
+
+`GET /fits` and the four downloads answer 400 if they're given a parameter that they don't take, and
+the reply's `field` names it. A 401 or a 403 comes first. To download one site's fits, send
+`filter=site_id = 1`.
 
 A filter has comparisons, `contains`, `starts_with`, `in (…)`, `and`, `or` and `not`, as in
 `is_latest and not is_over_limit and site = "Flow 1"`. It and `sort` can use id, student_id, student,

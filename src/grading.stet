@@ -2,7 +2,7 @@
 import csv { Csv }
 import format
 import server/db { Tx }
-import server/http { Request, Response, Staff }
+import server/http { Later, Request, Response, Staff }
 import server/members { Member }
 import server/members_sql
 import server/sheets
@@ -10,6 +10,7 @@ import server/verbs { Verbs }
 import ./access { Role, Submission }
 import ./marking { Grade, Mark }
 import ./mean { Mean }
+import ./parameters
 import ./references { Reference }
 import ./search { Search }
 import ./selection { Fit }
@@ -29,9 +30,10 @@ fn write<T: Csv>(edit sheet: csv.Writer, record: T) {
   sheet.write_record(record) catch _ { panic("each field of these records fits in a cell") }
 }
 
-fn download_fits(instructor: Staff<Text>, wanted: Search) -> Response {
+fn download_fits(instructor: Staff<Text>, request: Request, wanted: Later<Search>) -> Response {
+  parameters.allow_only(request, ["filter", "sort"])
   submissions = access.submissions(access.all_fits(instructor), access.all_answers(instructor))
-  query = wanted.over(submissions)
+  query = wanted.read().over(submissions)
   var sheet = csv.Writer.for_people(',')
   sheet.write_header<Submission>()
   db.each_batch(query.select<Submission>(), (batch: List<Submission>) => {
@@ -80,8 +82,9 @@ fn MeanRow.of(site: Site, student: Text?, fits: [Fit]) -> MeanRow {
 
 data WantedSites is http.Query { site_id: Int? = none }
 
-fn WantedSites.ids(self) -> List<Int> {
-  if @site_id is some(id) { return [id] }
+fn site_ids(request: Request, wanted: Later<WantedSites>) -> List<Int> {
+  parameters.allow_only(request, ["site_id"])
+  if wanted.read().site_id is some(id) { return [id] }
   db.all<Int>("select id from {access.sites()} order by name")
 }
 
@@ -105,11 +108,16 @@ fn work_by_student(members: [Member], fits: [Fit]) -> List<Work> {
     .map(member => Work { student: member.name, fits: by_student.get(member.id) else [] })
 }
 
-fn download_means(instructor: Staff<Text>, request: Request, wanted: WantedSites) -> Response {
+fn download_means(
+  instructor: Staff<Text>,
+  request: Request,
+  wanted: Later<WantedSites>,
+) -> Response {
+  ids = site_ids(request, wanted)
   members = members_by_name()
   var sheet = csv.Writer.for_people(',')
   sheet.write_header<MeanRow>()
-  for id in wanted.ids() {
+  for id in ids {
     (site, fits) = db.snapshot(tx => (sites.find(edit tx, id), fits_at(edit tx, instructor, id)))
     rows = request.compute(() => {
       [MeanRow.of(site, none, fits)]
@@ -126,13 +134,14 @@ fn download_means(instructor: Staff<Text>, request: Request, wanted: WantedSites
 fn marked_sheet<T: Csv + Copy + Owned>(
   instructor: Staff<Text>,
   request: Request,
-  wanted: WantedSites,
+  wanted: Later<WantedSites>,
   rows_for: pure fn(Site, Reference, [Work]) -> List<T>,
 ) -> csv.Writer {
+  ids = site_ids(request, wanted)
   members = members_by_name()
   var sheet = csv.Writer.for_people(',')
   sheet.write_header<T>()
-  for id in wanted.ids() {
+  for id in ids {
     (site, reference, fits) =
       db.snapshot(tx => read_if_marked(edit tx, instructor, id)) else continue
     rows = request.compute(() => rows_for(site, reference, work_by_student(members, fits)))
@@ -157,7 +166,11 @@ fn mark_rows(site: Site, reference: Reference, class: [Work]) -> List<MarkRow> {
   })
 }
 
-fn download_marks(instructor: Staff<Text>, request: Request, wanted: WantedSites) -> Response {
+fn download_marks(
+  instructor: Staff<Text>,
+  request: Request,
+  wanted: Later<WantedSites>,
+) -> Response {
   sheets.download("marks.csv", marked_sheet(instructor, request, wanted, mark_rows))
 }
 
@@ -172,6 +185,10 @@ fn grade_rows(site: Site, reference: Reference, class: [Work]) -> List<GradeRow>
   })
 }
 
-fn download_grades(instructor: Staff<Text>, request: Request, wanted: WantedSites) -> Response {
+fn download_grades(
+  instructor: Staff<Text>,
+  request: Request,
+  wanted: Later<WantedSites>,
+) -> Response {
   sheets.download("grades.csv", marked_sheet(instructor, request, wanted, grade_rows))
 }

@@ -6,7 +6,9 @@ with scenarios
 with Keys, keys.KeyChecks = helpers.test_keys()
 
 fn is_refused_for(reply: Reply, parameter: Str) -> Bool {
-  reply.status() == 400 and reply.text_at("field") == parameter
+  // A reply leaves out a `field` that's empty, as the name in "?=1" is.
+  field: Text = if reply.contains(`"field"`) { reply.text_at("field") } else { "" }
+  reply.status() == 400 and field == parameter
 }
 
 test "a search or a download names a parameter that it doesn't take, and goes by its own" {
@@ -24,6 +26,11 @@ test "a search or a download names a parameter that it doesn't take, and goes by
     expect is_refused_for(prof.get("/marks.csv?site_id=1&student=ann"), "student")
     expect is_refused_for(prof.get("/grades.csv?filter=is_latest"), "filter")
     expect is_refused_for(ann.get("/fits?site_id=1"), "site_id")
+    for name in ["", "SITE_ID", "site_id[]", "\u{0}", "x".repeat(5000)] {
+      expect is_refused_for(prof.get("/means.csv?{name.percent_encode()}=1"), name)
+    }
+
+    expect prof.get("/means.csv?&site%5Fid=1&").body == prof.get("/means.csv?site_id=1").body
     expect ann.get("/means.csv?site=1").status() == 403
     for path in ["/means.csv?site=1", "/fits?site=1"] {
       expect anonymous().get(path).status() == 401

@@ -4,10 +4,11 @@ import sql { Row }
 import time
 import server/db { Page }
 import server/db_query { column }
-import server/http { MaybeStaff }
+import server/http { Later, MaybeStaff, Request }
 import server/owned
 import server/verbs { Verbs }
 import ./access { Submission }
+import ./parameters
 import ./turns
 
 pub fn add_routes(edit router: http.Router<Text>) { router.read("GET /fits", list_fits) }
@@ -93,11 +94,14 @@ fn with_nulls_last(key: filters.Sort) -> filters.Sort {
 
 fn list_fits(
   user: MaybeStaff<Text>,
-  search: Search,
-  paging: owned.Wanted<100>,
+  request: Request,
+  wanted: Later<Search>,
+  paging: Later<owned.Wanted<100>>,
 ) -> Page<Submission> {
+  parameters.allow_only(request, ["filter", "sort", "limit", "after"])
+  (search, page) = (wanted.read(), paging.read().page())
   turns.read(user.caller.id, () => {
     submissions = access.submissions(access.visible_fits(user), access.visible_answers(user))
-    search.over(submissions).page<Submission>(paging.page())
+    search.over(submissions).page<Submission>(page)
   })
 }
