@@ -1,10 +1,5 @@
 # Notes
 
-## Open questions
-- Should a student's search show `angle` and `verdict` before the release? The ticket gives them to
-  "each fit that a search finds", but a few angles would give the reference away, against rule 12.
-  So for a student both are null until the fit's site is released, in filters and sorts too.
-
 ## Rules that must always hold
 1. No specimen counts twice in a mean.
 2. A mean uses my latest fit for each specimen, and never one that I've replaced.
@@ -19,7 +14,7 @@
 8. The search `is_latest and not is_over_limit` finds exactly the fits in a student's mean, and the
    table of means agrees with the routes.
 9. However slow my searches, means and reads of references and marks are, they hold one database
-   connection at a time.
+   connection at a time. An instructor's downloads needn't take turns.
 10. Once an instructor has been reset, no password, session or unused code that they held gets anyone
     in. That leaves out an account that has already been joined with one of their codes, and codes
     from an older build (README.md).
@@ -36,6 +31,8 @@
 18. A specimen leaves a reference only by a request that names it in `drop`, even when instructors
     send references at once.
 19. Only the head's invitations and the settings make anyone an instructor.
+20. A student's `angle` and `verdict` are null until the fit's site is released, in filters and sorts
+    too.
 
 ## Other rules
 - A portal serves one class, and any of its instructors may edit, lock or release any site, and
