@@ -214,6 +214,11 @@ works out its angles and verdicts again in SQL, so none of these proofs covers t
   For marks, the student also has to have asked by their own id.
 - A reset that succeeds has asked to replace the member's password, and then to cancel the codes that
   they hold. That the password, its sessions and those codes then stop working is only tested.
+- An invitation without `again` asks for a code only for a name that it has just added as a member, and
+  sets only the role of whoever that code is for. That a member's name can't be added twice is only
+  tested.
+- An invitation gives more than a student's role only if its sender has the head's rank. That only the
+  head has that rank is only tested.
 - Normalizing a declination always succeeds, and keeps its bearing.
 
 **Those claims don't prove that students' work or a reference stays private.** These are only tested:
@@ -225,7 +230,7 @@ works out its angles and verdicts again in SQL, so none of these proofs covers t
 
 The first four claims go by the functions that src/access.stet has today for reaching fits and
 references, so a new one would need a claim of its own. No proof covers a change to a site's limit or
-its specimens, or when a site may be released.
+its specimens, which specimens a new reference may leave out, or when a site may be released.
 
 **The compiler also checks which code calls what:**
 - Only the route for the class's mean calls `access.class_fits`, which reads classmates' fits for a
@@ -234,6 +239,8 @@ its specimens, or when a site may be released.
   reach a reference, so the routes for means don't.
 - Only src/codes.stet makes and accepts codes (`invite_by_hand` and `finish`), only a reset calls
   `set_password`, and only the code that appoints the head skips the test of rank (`allowed_by_app`).
+- Only an invitation and a reset call `codes.issue`, and only an invitation and a head's stepping down
+  call `set_role`. Only the code that appoints the head calls `add_admin_from_env_with`.
 
 **Checked at run time.** An angle's range is checked as it's read and as a mean is rounded. The
 database refuses an angle that's out of range, any change to a saved fit, a change to a locked site's
@@ -250,10 +257,14 @@ release. Only the routes keep a locked site's specimens as they are.
 | A search gives a latest fit its mark's angle and verdict, and filters, sorts and pages by them | Against the marks, on generated fits, at the edges of each verdict, on the directions that are hardest to round, and with full quotas. Also against that model, the owner's worked cases, and a race with a new reference | src/search.tests, src/model.tests, test/course.py |
 | An unreleased reference changes nothing that a student is sent | One class is played with and without references at an open and a locked site, and the replies are compared byte for byte. They include searches that filter and sort by angle and verdict | src/privacy.tests, src/search.tests |
 | A reference is replaced whole, and only a locked site that has one is released | On the running server, in races between instructors, and on a site from before there were references | src/references.tests, src/main.tests |
+| A specimen leaves a reference only if `drop` names it | On generated and chosen pairs of references that race, against the class's model, and with 200 of the longest names | src/references.tests, src/model.tests, test/course.py |
+| A date in a filter is that whole day in UTC | Generated filters against a plain model, on fits at both sides of two midnights, in `/fits` and `/fits.csv` | src/deadlines.tests |
+| A search or a download refuses just the parameters that it doesn't take | Generated parameters, on each of the five routes | src/parameters.tests |
 | A locked site's means don't change | A fit, a new limit and a new specimen race the lock in simulations, and queue with it in all 24 orders on Postgres. 30 clients also rush a lock | src/lock.tests, src/fits.tests, test/lock.py, test/course.py |
 | A site's times follow the order of its fits and its lock | In that rush, and in those 24 orders | test/course.py, test/lock.py |
 | A student's replies don't depend on a classmate's work, but for a locked site's mean and gaps in fit ids | One class is played with and without that work, and the replies are compared byte for byte. How long they take isn't compared | src/privacy.tests |
 | One student's reads don't take the database from the rest | Each route that reads fits is flooded while their table is stalled, and so are searches with long filters | test/crowding.py, src/turns.tests |
 | No password, session or unused code of a reset instructor's gets anyone in, and other people's still do | Against a plain model of the members, after each of many invitations, resets and restarts. Invitations and joins also race a reset in simulations, and a stalled invitation does on Postgres | src/roster.tests, src/accounts.tests, test/reset.py |
 | Only the head can reset an instructor, and nobody can reset the head | Against that model, through handovers. Also with the heads that an older build leaves, and with a clock that's put back | src/roster.tests, src/accounts.tests |
+| An invitation without `again` changes no member and ends no code, and only the head's makes an instructor | Against that model, with names in either case. In simulations, eight invitations race for one name, and an assistant's codes race a promotion | src/roster.tests, src/accounts.tests |
 | Who may see and change what, accounts, search and retries | On the running server | The other .tests files |

@@ -1,4 +1,6 @@
 # Reviews
+Each is of the commit that it names. Gaps 3, 9, 10, 14 and 15 have since been mended, and the owner has
+settled 16 (NOTES.md, rule 9). The others stay as they are.
 
 ## 2027-01-07, of 7f47ec9
 **No bug found.** All of this was tried on the built program, with Postgres 15.
