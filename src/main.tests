@@ -1,4 +1,5 @@
 // Tests of the whole server. Each feature's are beside its module.
+import json
 import keys
 import sql
 import server/access_test { Customer }
@@ -93,6 +94,11 @@ fn set_up_student(name: Str) -> Customer {
   _ = student.get("/fits?after={student.get("/fits?limit=1").text_at("next")}")
   _ = student.get("/fits?filter=is_latest&sort=-id")
   _ = prof.get("/fits.csv?filter=is_latest&sort=-id")
+  for again in [false, true] {
+    body = json.object().put("name", "guest {site}").put("role", "student").put("again", again)
+    expect prof.post("/members", body.finish()).status() == 201
+  }
+
   Customer {
     people: [student],
     staff: [prof],
