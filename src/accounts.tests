@@ -88,14 +88,8 @@ fn is_canceled(handed_out: Reply) -> Bool {
   passwords: [Str] = ["magnetite 580", "short"]
   passwords.all(password => {
     reply = helpers.join(handed_out.text_at("code"), password)
-    reply.status() == 403
-      and reply.text_at("code") == "bad_code"
-      and reply.body == helpers.join("a guess", password).body
+    refusal_in(reply) == "403 bad_code" and reply.body == helpers.join("a guess", password).body
   })
-}
-
-fn is_outranked(reply: Reply) -> Bool {
-  reply.status() == 403 and reply.text_at("code") == "outranked"
 }
 
 test "resetting an instructor cancels their unused codes for good, and nobody else's" {
@@ -139,7 +133,7 @@ test "a reset that's refused cancels nothing" {
   with_server(() => {
     prof = helpers.log_in("prof")
     (ta, for_fay) = (enroll(prof, "ta", "instructor"), helpers.invite(prof, "fay"))
-    expect is_outranked(reset(ta, id_of("prof")))
+    expect refusal_in(reset(ta, id_of("prof"))) == "403 outranked"
     expect use_code(for_fay).status() == 204
   })
 }
@@ -206,8 +200,9 @@ test "a new head can reset the old one, who is then an ordinary instructor for g
     dean = helpers.log_in("dean")
     (prof_id, ta_id, dean_id) = (id_of("prof"), id_of("ta"), id_of("dean"))
     expect prof.get("/means.csv").status() == 200
-    expect is_outranked(reset(prof, ta_id)) and is_outranked(reset(prof, dean_id))
-    expect is_outranked(helpers.invite(prof, "ivy", "instructor"))
+    expect refusal_in(reset(prof, ta_id)) == "403 outranked"
+      and refusal_in(reset(prof, dean_id)) == "403 outranked"
+    expect refusal_in(helpers.invite(prof, "ivy", "instructor")) == "403 outranked"
     expect helpers.invite(dean, "ivy", "instructor").status() == 201
     expect use_code(for_hal).status() == 204
     expect try_login("hal", "hal's password").text_at("role") == "instructor"
@@ -218,13 +213,14 @@ test "a new head can reset the old one, who is then an ordinary instructor for g
 
     expect use_code(for_prof).status() == 204
     restart_with("prof")
-    expect is_outranked(reset(helpers.log_in("prof"), dean_id))
-    expect is_outranked(reset(dean, dean_id)) and reset(dean, ta_id).status() == 200
+    expect refusal_in(reset(helpers.log_in("prof"), dean_id)) == "403 outranked"
+    expect refusal_in(reset(dean, dean_id)) == "403 outranked"
+      and reset(dean, ta_id).status() == 200
   })
 }
 
 fn check_handed_over(earlier: Str, head: Str) {
-  expect is_outranked(reset(helpers.log_in(earlier), id_of(head)))
+  expect refusal_in(reset(helpers.log_in(earlier), id_of(head))) == "403 outranked"
   expect reset(helpers.log_in(head), id_of(earlier)).status() == 200
 }
 
@@ -335,8 +331,8 @@ test "only the head invites anyone as an instructor" {
     for_di = helpers.invite(ta, "di")
     members = prof.get("/members").body
     for name in ["ta2", "di", "ta", "prof", ""] {
-      expect is_outranked(helpers.invite(ta, name, "instructor"))
-      expect is_outranked(invite_again(ta, name, "instructor"))
+      expect refusal_in(helpers.invite(ta, name, "instructor")) == "403 outranked"
+      expect refusal_in(invite_again(ta, name, "instructor")) == "403 outranked"
     }
 
     expect prof.get("/members").body == members and use_code(for_di).status() == 204
@@ -359,7 +355,10 @@ test "an assistant's code for a student never opens the account that the head pr
       ),
     )
 
-    for reply in [renewed, for_reset] { expect is_outranked(reply) or is_canceled(reply) }
+    for reply in [renewed, for_reset] {
+      expect refusal_in(reply) == "403 outranked" or is_canceled(reply)
+    }
+
     expect use_code(promoted).status() == 204
     expect try_login("di", "di's password").text_at("role") == "instructor"
   })

@@ -119,12 +119,33 @@ pub fn ids_in(reply: Reply) -> List<Int> {
   List.filled_by(reply.int_at("items.size"), at => reply.int_at("items.{at}.id"))
 }
 
-// Returns each item's id, angle and verdict, as they'd be in the table of fits.
-pub fn marks_found(reply: Reply) -> List<Text> {
-  List.filled_by(reply.int_at("items.size"), at => {
-    cells = ["id", "angle", "verdict"].map(field => reply.json_at("items.{at}.{field}"))
-    cells.join("|").replace("null", "").replace(`"`, "")
-  })
+// Returns a field as a download would have it. Only a null is an empty cell.
+fn cell_at(reply: Reply, path: Str) -> Text {
+  value = reply.json_at(path)
+  expect value != `""`
+  if value == "null" { "" } else { value.replace(`"`, "") }
+}
+
+// Returns these fields as cells, joined by bars. Each one's path starts with `prefix`.
+pub fn cells_in(reply: Reply, fields: [Str], prefix: Str = "") -> Text {
+  fields.map(field => cell_at(reply, "{prefix}{field}")).join("|")
+}
+
+// Returns the cells of each item of the list that's at `prefix`, such as "items.".
+pub fn rows_in(reply: Reply, fields: [Str], prefix: Str = "") -> List<Text> {
+  List.filled_by(reply.int_at("{prefix}size"), at => cells_in(reply, fields, "{prefix}{at}."))
+}
+
+pub fn marks_in_search(reply: Reply) -> List<Text> {
+  rows_in(reply, ["id", "angle", "verdict"], "items.")
+}
+
+pub fn marks_in_grade(reply: Reply) -> List<Text> {
+  rows_in(reply, ["specimen", "fit_id", "angle", "verdict"], "marks.")
+}
+
+pub fn totals_in_grade(reply: Reply) -> Text {
+  cells_in(reply, ["matches", "out_of", "mean_angle"])
 }
 
 pub fn search(client: TestClient, filter: Str, sort: Str = "") -> Reply {

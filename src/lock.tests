@@ -3,7 +3,7 @@ import json
 import keys
 import tasks
 import server/scenarios { Reply, TestClient }
-import ./helpers { add_site, enroll, log_in, send_fit, test_keys, with_server }
+import ./helpers { add_site, enroll, log_in, refusal_in, send_fit, test_keys, with_server }
 
 with scenarios
 with Keys, keys.KeyChecks = test_keys()
@@ -14,7 +14,7 @@ fn set_limit(prof: TestClient, site: Int, limit: Int) -> Reply {
 
 fn was_saved(reply: Reply) -> Bool {
   if reply.status() is 200 | 201 { return true }
-  expect reply.status() == 409 and reply.text_at("code") == "site_locked"
+  expect refusal_in(reply) == "409 site_locked"
   false
 }
 

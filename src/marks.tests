@@ -2,8 +2,8 @@ import json
 import keys
 import server/scenarios { Reply, TestClient, kill, start, wait }
 import ./helpers {
-  add_site, enroll, id_of, line, lock_and_release, log_in, plane, put_reference, refusal_in,
-  send_fit, table_in, test_keys, with_server,
+  add_site, cells_in, enroll, id_of, line, lock_and_release, log_in, marks_in_grade, plane,
+  put_reference, refusal_in, send_fit, table_in, test_keys, totals_in_grade, with_server,
 }
 
 with scenarios
@@ -12,18 +12,6 @@ with Keys, keys.KeyChecks = test_keys()
 fn marks_of(reader: TestClient, site: Int, name: Str) -> Reply {
   reader.get("/sites/{site}/marks/{id_of(name)}")
 }
-
-fn fields_in(reply: Reply, prefix: Str, fields: [Str]) -> Text {
-  fields.map(field => reply.json_at("{prefix}{field}").replace(`"`, "")).join(" ")
-}
-
-fn marks_in(reply: Reply) -> List<Text> {
-  List.filled_by(reply.int_at("marks.size"), at => {
-    fields_in(reply, "marks.{at}.", ["specimen", "fit_id", "angle", "verdict"])
-  })
-}
-
-fn totals_in(reply: Reply) -> Text { fields_in(reply, "", ["matches", "out_of", "mean_angle"]) }
 
 // Sites 1 and 2 have a limit of 50, and the specimens a to e.
 data Course { prof: TestClient, ann: TestClient, bob: TestClient }
@@ -77,11 +65,12 @@ fn Course.mark_ann(self) -> Reply {
   _ = send_fit(@ann, 1, "d", 50, 501)
   _ = send_fit(@ann, 1, "e", 100, 500)
   reply = marks_of(@prof, 1, "ann")
-  expect marks_in(reply) == ["a 1 50 match", "b 2 1750 reversed", "c 3 30 match", "d 4 51 off"]
-  expect totals_in(reply) == "2 4 66"
+  expect marks_in_grade(reply)
+    == ["a|1|50|match", "b|2|1750|reversed", "c|3|30|match", "d|4|51|off"]
+  expect totals_in_grade(reply) == "2|4|66"
 
   mean = @ann.get("/sites/1/means/{id_of("ann")}")
-  expect fields_in(mean, "", ["fit_ids", "declination", "inclination"]) == "[1,2,3,4,5] 138 537"
+  expect cells_in(mean, ["fit_ids", "declination", "inclination"]) == "[1,2,3,4,5]|138|537"
   reply
 }
 
@@ -91,13 +80,13 @@ fn Course.mark_bob(self) {
   _ = send_fit(@bob, 1, "b", 30, 520, deviation: 51)
   _ = send_fit(@bob, 1, "c", 130, 500)
   reply = marks_of(@prof, 1, "bob")
-  expect marks_in(reply)
-    == ["a 6 20 other_kind", "b 8 25 over_limit", "c 9 19 other_kind", "d null null missing"]
-  expect totals_in(reply) == "0 4 49"
+  expect marks_in_grade(reply)
+    == ["a|6|20|other_kind", "b|8|25|over_limit", "c|9|19|other_kind", "d|||missing"]
+  expect totals_in_grade(reply) == "0|4|49"
 
   _ = @prof.put("/sites/1/limit", `{"max_deviation":51}`)
   raised = marks_of(@prof, 1, "bob")
-  expect marks_in(raised)[1] == "b 8 25 match" and totals_in(raised) == "1 4 26"
+  expect marks_in_grade(raised)[1] == "b|8|25|match" and totals_in_grade(raised) == "1|4|26"
 }
 
 fn Course.download_tables(self) {
@@ -144,7 +133,7 @@ fn Course.correct_reference(self) {
   corrected = put_reference(@prof, 1, 29, [plane("c", 1000, 0)], drop: ["a", "b", "d"])
   expect corrected.text_at("mean.status") == "no_lines"
   reply = marks_of(@ann, 1, "ann")
-  expect marks_in(reply) == ["c 3 30 off"] and totals_in(reply) == "0 1 null"
+  expect marks_in_grade(reply) == ["c|3|30|off"] and totals_in_grade(reply) == "0|1|"
   expect @prof.get("/means.csv").body == means.body
   expect without_marks(@prof.get("/fits.csv")) == without_marks(fits)
 }

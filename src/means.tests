@@ -1,6 +1,6 @@
 import keys
 import server/scenarios { Reply }
-import ./helpers { add_site, enroll, id_of, log_in, send_fit, test_keys, with_server }
+import ./helpers { add_site, enroll, id_of, log_in, refusal_in, send_fit, test_keys, with_server }
 
 with scenarios
 with Keys, keys.KeyChecks = test_keys()
@@ -64,10 +64,6 @@ test "the class's mean doesn't hint at a classmate's fit that it leaves out" {
   })
 }
 
-fn is_site_open(reply: Reply) -> Bool {
-  reply.status() == 403 and reply.text_at("code") == "site_open"
-}
-
 fn direction_in(reply: Reply) -> (Int, Int) {
   expect reply.text_at("status") == "found"
   (reply.int_at("declination"), reply.int_at("inclination"))
@@ -83,7 +79,7 @@ test "students can't read the class's mean until its site is locked" {
     refusal = bob.get(path)
     _ = send_fit(ann, site, "a", 1850, -400)
     for reply in [refusal, bob.get(path), ann.get(path)] {
-      expect is_site_open(reply) and reply.body == refusal.body
+      expect refusal_in(reply) == "403 site_open" and reply.body == refusal.body
     }
 
     expect direction_in(ann.get("/sites/{site}/means/{id_of("ann")}")) == (1850, -400)
@@ -92,7 +88,7 @@ test "students can't read the class's mean until its site is locked" {
     // Bob's lines cancel out, which leaves Ann's as the class's mean.
     _ = send_fit(bob, site, "b", 0, 0)
     _ = send_fit(bob, site, "c", 1800, 0)
-    expect is_site_open(bob.get(path))
+    expect refusal_in(bob.get(path)) == "403 site_open"
     expect bob.get("/sites/{site}/means/{id_of("bob")}").text_at("status") == "undetermined"
     expected = `{"status":"found","lines":3,"planes":0,"declination":1850,"inclination":-400,`
       + `"precision":1,"cone":1800,"fit_ids":[1,2,3]}`
@@ -101,7 +97,7 @@ test "students can't read the class's mean until its site is locked" {
     _ = prof.post("/sites/{site}/lock", "")
     for student in [ann, bob] {
       expect student.get(path).body == expected
-      expect is_site_open(student.get("/sites/{other}/mean"))
+      expect refusal_in(student.get("/sites/{other}/mean")) == "403 site_open"
     }
   })
 }

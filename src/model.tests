@@ -6,8 +6,8 @@ import random
 import server/scenarios { Reply, TestClient }
 import ./angles { Deviation, Direction }
 import ./helpers {
-  ReferenceFit, add_site, enroll, id_of, ids_in, log_in, marks_found, refusal_in, search, send_fit,
-  table_in,
+  ReferenceFit, add_site, cells_in, enroll, id_of, ids_in, log_in, marks_in_grade, marks_in_search,
+  refusal_in, search, send_fit, table_in, totals_in_grade,
 }
 import ./mean
 import ./references { Tolerance }
@@ -148,10 +148,7 @@ fn check_mean(reply: Reply, expected: [SavedWork]) -> Text {
 
   expect reply.body == json.encode(mean.of(fits, 900))
 
-  numbers = ["lines", "planes", "declination", "inclination", "precision", "cone"].map(
-    field => reply.json_at(field).replace("null", "")
-  )
-  "{reply.text_at("status")}|{numbers.join("|")}"
+  cells_in(reply, ["status", "lines", "planes", "declination", "inclination", "precision", "cone"])
 }
 
 // Returns the rows that the site should have in the table of means.
@@ -229,10 +226,6 @@ fn Class.judge(self, fit: SavedWork, answer: ReferenceFit) -> Text {
 
 fn direction_in(mean_json: Str) -> Direction? { json.try_decode<Direction>(mean_json) }
 
-fn cells_in(reply: Reply, paths: [Text]) -> Text {
-  paths.map(path => reply.json_at(path).replace("null", "").replace(`"`, "")).join("|")
-}
-
 // Checks a student's marks at a site that has a reference, and returns their rows in both tables.
 fn Class.check_grade(self, at: Site, student: Student, reference: Reply) -> (List<Text>, Text) {
   (site, student_id) = (@sites[Int(at)], @student_ids[Int(student)])
@@ -241,12 +234,10 @@ fn Class.check_grade(self, at: Site, student: Student, reference: Reply) -> (Lis
   in_mean = json.decode<List<Int>>(own_mean.json_at("fit_ids"))
 
   marks = site.reference.map(answer => "{answer.specimen}|{@mark(at, student, answer)}")
-  expect reply.int_at("marks.size") == marks.size
-  for index, mark in marks {
-    fields = ["specimen", "fit_id", "angle", "verdict"].map(field => "marks.{index}.{field}")
-    expect cells_in(reply, fields) == mark
-    expect in_mean.any(id => reply.json_at(fields[1]) == "{id}")
-      == (reply.text_at(fields[3]) is not ("missing" | "over_limit"))
+  expect marks_in_grade(reply) == marks
+  for index in 0..marks.size {
+    expect in_mean.any(id => reply.json_at("marks.{index}.fit_id") == "{id}")
+      == (reply.text_at("marks.{index}.verdict") is not ("missing" | "over_limit"))
   }
 
   mean_angle = match (direction_in(own_mean.body), direction_in(reference.json_at("mean"))) {
@@ -255,7 +246,7 @@ fn Class.check_grade(self, at: Site, student: Student, reference: Reply) -> (Lis
   }
 
   totals = "{marks.count(mark => mark.ends_with("|match"))}|{marks.size}|{mean_angle}"
-  expect cells_in(reply, ["matches", "out_of", "mean_angle"]) == totals
+  expect totals_in_grade(reply) == totals
   prefix = "{at.name}|{student.name}"
   (marks.map(mark => "{prefix}|{mark}"), "{prefix}|{totals}")
 }
@@ -305,7 +296,7 @@ fn Class.found(self, fit: SavedWork, is_for_student: Bool = false) -> Text {
 fn check_worst_first(client: TestClient, found: [(Int, Text)]) {
   // A null counts as less than any angle, so that it comes last.
   worst_first = found.sorted_by(((id, cells)) => (cells.cut('|').0.to_int() else -1, id)).reversed()
-  expect marks_found(search(client, "", "-angle"))
+  expect marks_in_search(search(client, "", "-angle"))
     == worst_first.map(((id, cells)) => "{id}|{cells}")
 }
 

@@ -5,7 +5,7 @@ import random
 import server/scenarios { Reply, TestClient, kill }
 import ./access { Role }
 import ./helpers {
-  id_of, invite, invite_again, join, log_in, refusal_in, reset, restart_with, try_login,
+  id_of, invite, invite_again, join, log_in, refusal_in, reset, restart_with, rows_in, try_login,
 }
 
 with scenarios
@@ -133,13 +133,9 @@ fn Roster.join(edit self, name: Name) {
 // The portal has just these members, in these roles.
 fn Roster.check_members(self) {
   listed = (@members[@head].session else panic("nobody can reset the head")).get("/members")
-  found = List.filled_by(listed.int_at("size"), at => {
-    ["id", "role", "has_joined"].map(field => listed.json_at("{at}.{field}").replace(`"`, ""))
-  })
-
-  expected: List<List<Text>> =
-    @members.map((_, member) => [member.id, member.role.name, "{member.session is not none}"])
-  expect found.sorted() == expected.sorted()
+  expected =
+    @members.map((_, member) => "{member.id}|{member.role.name}|{member.session is not none}")
+  expect rows_in(listed, ["id", "role", "has_joined"]).sorted() == expected.sorted()
 }
 
 fn Roster.check(self) {

@@ -6,8 +6,8 @@ import server/scenarios { Reply, TestClient, kill, start }
 import server/test_db
 import ./angles { Direction }
 import ./helpers {
-  ReferenceFit, add_site, enroll, id_of, ids_in, line, lock_and_release, log_in, marks_found, plane,
-  put_reference, search, send_fit, table_in, test_keys, with_server,
+  ReferenceFit, add_site, enroll, id_of, ids_in, line, lock_and_release, log_in, marks_in_search,
+  plane, put_reference, search, send_fit, table_in, test_keys, with_server,
 }
 import ./references { Tolerance }
 import ./selection { Kind }
@@ -95,7 +95,7 @@ fn marks_in_pages(client: TestClient, sort: Str, size: Int) -> List<Text> {
   var marks = List<Text>(), after = ""
   loop {
     page = client.get("/fits?sort={sort}&limit={size}&after={after}")
-    marks.append(marks_found(page))
+    marks.append(marks_in_search(page))
     if not page.contains(`"next"`) { return marks }
     after = page.text_at("next")
   }
@@ -135,24 +135,24 @@ fn Course.check_order(self, sort: Str, ids: [Int]) {
   reply = search(@prof, "", sort)
   expect ids_in(reply) == ids
   for size in [1, 2] {
-    expect marks_in_pages(@prof, sort, size) == marks_found(reply)
+    expect marks_in_pages(@prof, sort, size) == marks_in_search(reply)
   }
 
-  expect marks_in_table(@prof.get("/fits.csv?sort={sort}")) == marks_found(reply)
+  expect marks_in_table(@prof.get("/fits.csv?sort={sort}")) == marks_in_search(reply)
 }
 
 fn Course.show_marks(self) {
   unmarked = List.filled_by(9, at => "{at + 1}||")
-  expect marks_found(@prof.get("/fits")) == unmarked
+  expect marks_in_search(@prof.get("/fits")) == unmarked
   expect marks_in_table(@prof.get("/fits.csv")) == unmarked
   expect table_in(@prof.get("/fits.csv"))[0].ends_with("|submitted_at|angle|verdict")
 
   @set_reference(50)
-  expect marks_found(@prof.get("/fits")) == [
+  expect marks_in_search(@prof.get("/fits")) == [
     "1|200|off", "2|50|match", "3|1750|reversed", "4|30|match", "5||", "6|20|other_kind",
     "7|25|over_limit", "8|51|off", "9||",
   ]
-  expect marks_in_table(@prof.get("/fits.csv")) == marks_found(@prof.get("/fits"))
+  expect marks_in_table(@prof.get("/fits.csv")) == marks_in_search(@prof.get("/fits"))
 }
 
 fn Course.filter_and_sort(self) {
@@ -194,7 +194,7 @@ test "fits are found and sorted by their angles and verdicts" {
     kill()
     start([])
     expect ids_in(search(course.ann, `verdict = "match"`)) == [2, 4]
-    expect marks_found(search(course.ann, "", "-angle"))
+    expect marks_in_search(search(course.ann, "", "-angle"))
       == ["3|1750|reversed", "1|200|off", "2|50|match", "4|30|match", "9||", "5||"]
   })
 }
