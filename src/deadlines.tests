@@ -1,7 +1,7 @@
 // Searches by when a fit was submitted, among fits on both sides of two midnights.
 import keys
 import server/scenarios { TestClient }
-import ./helpers { add_site, enroll, execute, ids_in, log_in, search, table_in, with_server }
+import ./helpers { add_site, enroll, ids_in, insert_fits, log_in, search, table_in, with_server }
 
 with scenarios
 with Keys, keys.KeyChecks = helpers.test_keys()
@@ -19,12 +19,7 @@ fn set_up_fits() -> TestClient {
   prof = log_in("prof")
   _ = (enroll(prof, "ann"), add_site(prof, "Flow 1"))
   for at, text in times {
-    execute("""
-      insert into fit (student_id, site_id, specimen_id, revision, kind, declination, inclination,
-        deviation, submitted_at)
-      select id, 1, 1, {at + 1}, 'line', 100, 500, 10, {text}::text::timestamptz
-      from st_member where name = 'ann'
-      """)
+    insert_fits("ann", "a", revisions: [at + 1], submitted_at: text)
   }
 
   prof

@@ -1,9 +1,8 @@
 import keys
 import tasks
-import server/db
 import server/scenarios
 import server/test_db
-import ./helpers { add_site, enroll, log_in, send_fit, test_keys, with_server }
+import ./helpers { add_site, enroll, execute, lock_site, log_in, send_fit, test_keys, with_server }
 
 with scenarios
 with Keys, keys.KeyChecks = test_keys()
@@ -35,7 +34,7 @@ test "only students submit, for the site's own specimens, until it's locked" {
     expect send_fit(ann, site, "b", 0, 0).int_at("revision") == 1
     expect send_fit(ann, site, "a", 0, 0, kind: "plane").int_at("revision") == 2
 
-    _ = prof.post("/sites/{site}/lock", "")
+    _ = lock_site(prof, site)
     expect send_fit(ann, site, "a", 0, 0).text_at("code") == "site_locked"
     expect send_fit(ann, other, "a", 0, 0).int_at("revision") == 1
   })
@@ -45,10 +44,7 @@ test "a saved specimen takes fits, even if a new one couldn't have its name" {
   with_server(() => {
     prof = log_in("prof")
     (ann, site, name) = (enroll(prof, "ann"), add_site(prof, "Flow 1"), "e\u{a0}")
-    with db.Pool = db.new_pool(), db.Db = test_db.of_scene() {
-      _ = db.execute("insert into specimen (site_id, name) values ({site}, {name})")
-    }
-
+    execute("insert into specimen (site_id, name) values ({site}, {name})")
     expect send_fit(ann, site, name, 0, 0).status() == 201
   })
 }
@@ -75,7 +71,7 @@ test "a fit that races the lock is saved before the lock is answered, or not at 
         return if send_fit(students[at], site, "a", 0, 0).status() == 201 { 1 } else { 0 }
       }
 
-      expect prof.post("/sites/{site}/lock", "").status() == 200
+      expect lock_site(prof, site).status() == 200
       test_db.rows("select from fit").size
     }))
 

@@ -1,8 +1,8 @@
 import keys
 import server/scenarios
 import ./helpers {
-  add_site, enroll, id_of, invite, invite_again, line, log_in, put_reference, send_fit, table_in,
-  test_keys, with_server,
+  add_site, enroll, id_of, invite, invite_again, line, lock_site, log_in, put_reference, send_fit,
+  table_in, test_keys, with_server,
 }
 
 with scenarios
@@ -20,7 +20,7 @@ test "the table of means has the class and every student, at every site" {
     _ = send_fit(ann, flow, "d", 0, 0, deviation: 51)
     _ = send_fit(ann, dike, "a", 3500, 0)
     _ = send_fit(bo, dike, "b", 100, 0)
-    _ = prof.post("/sites/{flow}/lock", "")
+    _ = lock_site(prof, flow)
 
     expect table_in(prof.get("/means.csv")) == [
       "site|is_locked|student|status|lines|planes|declination|inclination|precision|cone",
@@ -43,7 +43,7 @@ test "a student who becomes an instructor keeps their row wherever they have fit
     (ann, site) = (enroll(prof, "ann"), add_site(prof, "Flow 1"))
     _ = add_site(prof, "Dike")
     _ = send_fit(ann, site, "a", 100, 400)
-    _ = prof.post("/sites/{site}/lock", "")
+    _ = lock_site(prof, site)
 
     _ = prof.post("/members/{id_of("ann")}/reset", "")
     expect invite_again(prof, "ann", "instructor").text_at("role") == "instructor"

@@ -64,6 +64,19 @@ pub fn add_site(prof: TestClient, name: Str) -> Int {
   prof.post("/sites", body.finish()).int_at("id")
 }
 
+// The class of the owner's worked cases. Sites 1 and 2 have a limit of 50, and the specimens a to
+// e.
+pub data Course { prof: TestClient, ann: TestClient, bob: TestClient }
+
+pub fn Course.new() -> Course {
+  prof = log_in("prof")
+  for name in ["Flow 1", "Flow 2"] {
+    _ = prof.post("/sites/{add_site(prof, name)}/specimens", `{"specimens":["e"]}`)
+  }
+
+  Course { prof, ann: enroll(prof, "ann"), bob: enroll(prof, "bob") }
+}
+
 pub fn send_fit(
   student: TestClient,
   site: Int,
@@ -80,6 +93,25 @@ pub fn send_fit(
     .put("inclination", inclination)
     .put("deviation", deviation)
   student.post("/sites/{site}/fits", body.finish())
+}
+
+// Saves a line at site 1 for each of these revisions, in their order, without the route's checks.
+pub fn insert_fits(
+  student: Str,
+  specimen: Str,
+  revisions: [Int],
+  declination: Int = 0,
+  inclination: Int = 0,
+  submitted_at: Str = "now",
+) {
+  execute("""
+    insert into fit (student_id, site_id, specimen_id, revision, kind, declination, inclination,
+      deviation, submitted_at)
+    select (select id from st_member where name = {student}), 1,
+      (select id from specimen where site_id = 1 and name = {specimen}),
+      revision, 'line', {declination}, {inclination}, 0, {submitted_at}::text::timestamptz
+    from unnest({revisions}::bigint[]) with ordinality as given (revision, place) order by place
+    """)
 }
 
 pub data ReferenceFit is json.Json {
@@ -109,8 +141,12 @@ pub fn put_reference(
   by.put("/sites/{site}/reference", body.finish())
 }
 
+pub fn lock_site(by: TestClient, site: Int) -> Reply { by.post("/sites/{site}/lock", "") }
+pub fn release_site(by: TestClient, site: Int) -> Reply { by.post("/sites/{site}/release", "") }
+
 pub fn lock_and_release(prof: TestClient, site: Int) {
-  for step in ["lock", "release"] { expect prof.post("/sites/{site}/{step}", "").status() == 200 }
+  expect lock_site(prof, site).status() == 200
+  expect release_site(prof, site).status() == 200
 }
 
 pub fn refusal_in(reply: Reply) -> Text { "{reply.status()} {reply.text_at("code")}" }

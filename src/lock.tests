@@ -3,7 +3,9 @@ import json
 import keys
 import tasks
 import server/scenarios { Reply, TestClient }
-import ./helpers { add_site, enroll, log_in, refusal_in, send_fit, test_keys, with_server }
+import ./helpers {
+  add_site, enroll, lock_site, log_in, refusal_in, send_fit, test_keys, with_server,
+}
 
 with scenarios
 with Keys, keys.KeyChecks = test_keys()
@@ -24,7 +26,7 @@ test "a limit that races the lock is the one that's locked in, or is refused" {
     site = add_site(prof, "Flow 1")
     (change, lock) = simulate(
       only: [],
-      () => tasks.all(() => set_limit(prof, site, 70), () => prof.post("/sites/{site}/lock", "")),
+      () => tasks.all(() => set_limit(prof, site, 70), () => lock_site(prof, site)),
     )
 
     limit = if was_saved(change) { 70 } else { 50 }
@@ -36,12 +38,13 @@ test "a limit that races the lock is the one that's locked in, or is refused" {
 test "specimens that race the lock are there when it's answered, or are refused" {
   with_server(() => {
     prof = log_in("prof")
-    path = "/sites/{add_site(prof, "Flow 1")}"
+    site = add_site(prof, "Flow 1")
+    path = "/sites/{site}"
     (added, at_lock) = simulate(
       only: [],
       () => tasks.all(
         () => prof.post("{path}/specimens", `{"specimens":["e"]}`),
-        () => lock_and_get(prof, path, path),
+        () => lock_and_get(prof, site, path),
       ),
     )
 
@@ -50,8 +53,8 @@ test "specimens that race the lock are there when it's answered, or are refused"
   })
 }
 
-fn lock_and_get(prof: TestClient, site_path: Str, path: Str) -> Reply {
-  expect prof.post("{site_path}/lock", "").status() == 200
+fn lock_and_get(prof: TestClient, site: Int, path: Str) -> Reply {
+  expect lock_site(prof, site).status() == 200
   prof.get(path)
 }
 
@@ -65,7 +68,7 @@ test "the mean that's read after the lock is final, though a fit and a limit rac
       () => tasks.all(
         () => send_fit(ann, site, "b", 200, 400, kind: "plane"),
         () => set_limit(prof, site, 70),
-        () => lock_and_get(prof, "/sites/{site}", "/sites/{site}/mean"),
+        () => lock_and_get(prof, site, "/sites/{site}/mean"),
       ),
     )
 

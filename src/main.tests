@@ -3,12 +3,11 @@ import json
 import keys
 import sql
 import server/access_test { Customer }
-import server/db
 import server/scenarios
 import server/test_db
 import ./helpers {
-  add_site, enroll, id_of, line, lock_and_release, log_in, put_reference, send_fit, test_keys,
-  with_server,
+  add_site, enroll, execute, id_of, insert_fits, line, lock_and_release, lock_site, log_in,
+  put_reference, release_site, send_fit, test_keys, with_server,
 }
 
 with scenarios
@@ -21,10 +20,12 @@ test "a new portal has no sites" {
 }
 
 fn is_refused(statement: sql.Statement) -> Bool {
-  with db.Pool = db.new_pool(), db.Db = test_db.of_scene() {
-    _ = db.execute(statement) catch _ { return true }
-  }
+  execute(statement) catch _ { return true }
+  false
+}
 
+fn is_fit_refused(revision: Int, declination: Int, inclination: Int) -> Bool {
+  insert_fits("ann", "a", [revision], declination, inclination) catch _ { return true }
   false
 }
 
@@ -33,14 +34,14 @@ test "the database itself keeps fits in range and final, and locked sites as the
     prof = log_in("prof")
     (ann, site) = (enroll(prof, "ann"), add_site(prof, "Flow 1"))
     _ = send_fit(ann, site, "a", 0, 0)
-    expect not is_refused(revise(3599, -900))
-    expect is_refused(revise(3600, 0)) and is_refused(revise(-1, 0)) and is_refused(revise(0, 901))
+    expect not is_fit_refused(2, 3599, -900)
+    expect is_fit_refused(3, 3600, 0) and is_fit_refused(3, -1, 0) and is_fit_refused(3, 0, 901)
     expect is_refused("update fit set deviation = 0") and is_refused("delete from fit")
     expect not is_refused("update site set max_deviation = 60")
     expect is_refused("update site set released_at = now()")
 
-    _ = prof.post("/sites/{site}/lock", "")
-    expect is_refused(revise(0, 0))
+    _ = lock_site(prof, site)
+    expect is_fit_refused(3, 0, 0)
     expect is_refused("update site set max_deviation = 70")
     expect is_refused("update site set locked_at = null")
     expect is_refused("update site set name = 'Dike'")
@@ -64,18 +65,9 @@ test "a site that was locked before there were references can be released" {
     (ann, before) = (enroll(prof, "ann"), prof.get("/sites/1"))
     expect before.json_at("released_at") == "null"
     reference = put_reference(prof, 1, 50, [line("a", 100, 500)])
-    expect prof.post("/sites/1/release", "").text_at("locked_at") == before.text_at("locked_at")
+    expect release_site(prof, 1).text_at("locked_at") == before.text_at("locked_at")
     expect ann.get("/sites/1/reference").body == reference.body
   })
-}
-
-fn revise(declination: Int, inclination: Int) -> sql.Statement {
-  """
-    insert into fit
-      (student_id, site_id, specimen_id, revision, kind, declination, inclination, deviation)
-    select student_id, site_id, specimen_id, revision + 1, kind, {declination}, {inclination}, 0
-    from fit order by id desc limit 1
-    """
 }
 
 fn set_up_student(name: Str) -> Customer {

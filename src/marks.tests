@@ -2,8 +2,9 @@ import json
 import keys
 import server/scenarios { Reply, TestClient, kill, start, wait }
 import ./helpers {
-  add_site, cells_in, enroll, id_of, line, lock_and_release, log_in, marks_in_grade, plane,
-  put_reference, refusal_in, send_fit, table_in, test_keys, totals_in_grade, with_server,
+  Course, add_site, cells_in, enroll, id_of, line, lock_and_release, lock_site, log_in,
+  marks_in_grade, plane, put_reference, refusal_in, release_site, send_fit, table_in, test_keys,
+  totals_in_grade, with_server,
 }
 
 with scenarios
@@ -11,19 +12,6 @@ with Keys, keys.KeyChecks = test_keys()
 
 fn marks_of(reader: TestClient, site: Int, name: Str) -> Reply {
   reader.get("/sites/{site}/marks/{id_of(name)}")
-}
-
-// Sites 1 and 2 have a limit of 50, and the specimens a to e.
-data Course { prof: TestClient, ann: TestClient, bob: TestClient }
-
-fn Course.new() -> Course {
-  prof = log_in("prof")
-  for name in ["Flow 1", "Flow 2"] {
-    _ = prof.post("/sites/{add_site(prof, name)}/specimens", `{"specimens":["e"]}`)
-  }
-
-  _ = enroll(prof, "cy")
-  Course { prof, ann: enroll(prof, "ann"), bob: enroll(prof, "bob") }
 }
 
 fn read_reference_and_anns_marks(reader: TestClient) -> List<Reply> {
@@ -106,17 +94,17 @@ fn Course.download_tables(self) {
 }
 
 fn Course.lock(self) {
-  expect refusal_in(@prof.post("/sites/1/release", "")) == "409 site_open"
-  for site in [1, 2] { _ = @prof.post("/sites/{site}/lock", "") }
-  expect refusal_in(@prof.post("/sites/2/release", "")) == "409 no_reference"
+  expect refusal_in(release_site(@prof, 1)) == "409 site_open"
+  for site in [1, 2] { _ = lock_site(@prof, site) }
+  expect refusal_in(release_site(@prof, 2)) == "409 no_reference"
   expect read_reference_and_anns_marks(@ann).all(reply => refusal_in(reply) == "403 not_released")
-  expect @ann.post("/sites/1/release", "").status() == 403
+  expect release_site(@ann, 1).status() == 403
 }
 
 fn Course.release_and_restart(self) {
-  released_at = @prof.post("/sites/1/release", "").text_at("released_at")
+  released_at = release_site(@prof, 1).text_at("released_at")
   wait(1m)
-  expect @prof.post("/sites/1/release", "").text_at("released_at") == released_at
+  expect release_site(@prof, 1).text_at("released_at") == released_at
   kill()
   start([])
   expect marks_of(@ann, 1, "bob").status() == 404
@@ -142,6 +130,7 @@ fn Course.correct_reference(self) {
 test "a site is marked, released and corrected" {
   with_server(() => {
     course = Course.new()
+    _ = enroll(course.prof, "cy")
     reference = course.set_reference()
     course.refuse_bad_references()
     expect course.prof.get("/sites/1/reference").body == reference.body

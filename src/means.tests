@@ -1,6 +1,8 @@
 import keys
 import server/scenarios { Reply }
-import ./helpers { add_site, enroll, id_of, log_in, refusal_in, send_fit, test_keys, with_server }
+import ./helpers {
+  add_site, enroll, id_of, lock_site, log_in, refusal_in, send_fit, test_keys, with_server,
+}
 
 with scenarios
 with Keys, keys.KeyChecks = test_keys()
@@ -24,7 +26,7 @@ test "a mean follows revisions and the limit" {
       + `"precision":248.3,"cone":130,"fit_ids":[3,4,5]}`
     expect ann.get(path).body == expected and prof.get("/sites/{site}/mean").body == expected
 
-    _ = prof.post("/sites/{site}/lock", "")
+    _ = lock_site(prof, site)
     expect prof.get(path).body == expected and ann.get("/sites/{site}/mean").body == expected
   })
 }
@@ -38,7 +40,7 @@ test "the class's mean has each specimen once, and a student's has only their ow
     _ = send_fit(bo, site, "b", 300, 400)
     _ = send_fit(bo, site, "c", 400, 400)
     _ = send_fit(bo, site, "a", 500, 400, deviation: 200)
-    _ = prof.post("/sites/{site}/lock", "")
+    _ = lock_site(prof, site)
 
     anns = "/sites/{site}/means/{id_of("ann")}"
     expect ann.get("/sites/{site}/mean").json_at("fit_ids") == "[1,3,4]"
@@ -57,7 +59,7 @@ test "the class's mean doesn't hint at a classmate's fit that it leaves out" {
     _ = send_fit(ann, site, "b", 100, 400)
     _ = send_fit(bo, site, "a", 200, 400)
     _ = send_fit(bo, site, "b", 300, 400)
-    _ = prof.post("/sites/{site}/lock", "")
+    _ = lock_site(prof, site)
 
     // Both are means of Bo's two fits.
     expect bo.get("/sites/{site}/mean").body == bo.get("/sites/{site}/means/{id_of("bo")}").body
@@ -94,7 +96,7 @@ test "students can't read the class's mean until its site is locked" {
       + `"precision":1,"cone":1800,"fit_ids":[1,2,3]}`
     expect prof.get(path).body == expected
 
-    _ = prof.post("/sites/{site}/lock", "")
+    _ = lock_site(prof, site)
     for student in [ann, bob] {
       expect student.get(path).body == expected
       expect refusal_in(student.get("/sites/{other}/mean")) == "403 site_open"

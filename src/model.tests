@@ -6,8 +6,8 @@ import random
 import server/scenarios { Reply, TestClient }
 import ./angles { Deviation, Direction }
 import ./helpers {
-  ReferenceFit, add_site, cells_in, enroll, id_of, ids_in, log_in, marks_in_grade, marks_in_search,
-  refusal_in, search, send_fit, table_in, totals_in_grade,
+  ReferenceFit, add_site, cells_in, enroll, id_of, ids_in, lock_site, log_in, marks_in_grade,
+  marks_in_search, refusal_in, release_site, search, send_fit, table_in, totals_in_grade,
 }
 import ./mean
 import ./references { Tolerance }
@@ -74,15 +74,14 @@ fn Class.act(edit self, action: Action) {
     }
     :lock(at) => {
       edit site = @sites[Int(at)]
-      expect @prof.post("/sites/{site.id}/lock", "").status() == 200
+      expect lock_site(@prof, site.id).status() == 200
       site.is_locked = true
     }
     :set_reference(at, answers) => @set_reference(at, answers)
     :release(at) => {
       edit site = @sites[Int(at)]
       site.is_released = site.is_locked and not site.reference.is_empty()
-      expect @prof.post("/sites/{site.id}/release", "").status()
-        == if site.is_released { 200 } else { 409 }
+      expect release_site(@prof, site.id).status() == if site.is_released { 200 } else { 409 }
     }
   }
 }

@@ -4,8 +4,8 @@ import keys
 import server/scenarios { Reply, TestClient }
 import server/two_worlds
 import ./helpers {
-  add_site, enroll, execute, id_of, line, lock_and_release, log_in, plane, put_reference, search,
-  send_fit, test_keys, with_server,
+  add_site, enroll, execute, id_of, insert_fits, line, lock_and_release, lock_site, log_in, plane,
+  put_reference, search, send_fit, test_keys, with_server,
 }
 
 with scenarios
@@ -79,7 +79,7 @@ test "until a site is released, a student can't tell whether it has a reference"
     _ = send_fit(bo, dike, "a", 100, 400)
 
     // Of the secret's two sites, one is open and one is locked. A third is released in both worlds.
-    _ = prof.post("/sites/{dike}/lock", "")
+    _ = lock_site(prof, dike)
     _ = put_reference(prof, sill, 50, [line("a", 100, 400)])
     lock_and_release(prof, sill)
     _ = worlds.secretly(prof, outsiders: [bo], () => {
@@ -106,12 +106,7 @@ test "a classmate's fits don't count toward a student's quota" {
     prof = log_in("prof")
     (ann, bo, site) = (enroll(prof, "ann"), enroll(prof, "bo"), add_site(prof, "Flow 1"))
     _ = send_fit(ann, site, "a", 0, 0)
-    execute("""
-      insert into fit
-        (student_id, site_id, specimen_id, revision, kind, declination, inclination, deviation)
-      select student_id, site_id, specimen_id, later, kind, 0, 0, 0
-      from fit, generate_series(2, 1999) later order by later
-      """)
+    insert_fits("ann", "a", revisions: List.filled_by(1998, at => at + 2))
 
     expect send_fit(ann, site, "a", 0, 0).int_at("revision") == 2000
     expect send_fit(ann, site, "b", 0, 0).text_at("code") == "too_many_fits"

@@ -2,8 +2,8 @@ import keys
 import tasks
 import server/scenarios { Reply, TestClient, wait }
 import ./helpers {
-  add_site, enroll, id_of, line, log_in, plane, send_fit, put_reference, refusal_in, test_keys,
-  with_server,
+  add_site, enroll, id_of, line, lock_site, log_in, plane, put_reference, refusal_in, release_site,
+  send_fit, test_keys, with_server,
 }
 
 with scenarios
@@ -45,7 +45,7 @@ test "a reference is replaced whole, even after the lock, and other sites keep t
     (flow, dike) = (add_site(prof, "Flow 1"), add_site(prof, "Dike"))
     for_dike = put_reference(prof, dike, 20, [line("a", 0, 0)])
     _ = put_reference(prof, flow, 50, [line("a", 100, 500), line("b", 0, 520)])
-    _ = prof.post("/sites/{flow}/lock", "")
+    _ = lock_site(prof, flow)
 
     ta = enroll(prof, "ta", "instructor")
     reply = put_reference(ta, flow, 0, [plane("b", 1000, 0)], drop: ["a"])
@@ -125,26 +125,25 @@ test "only a locked site with a reference is released, and students then read th
   with_server(() => {
     prof = log_in("prof")
     (ann, flow, dike) = (enroll(prof, "ann"), add_site(prof, "Flow 1"), add_site(prof, "Dike"))
-    (path, release_path) = ("/sites/{flow}/reference", "/sites/{flow}/release")
+    path = "/sites/{flow}/reference"
     hidden = ann.get(path)
     expect refusal_in(hidden) == "403 not_released"
       and ann.get("/sites/99/reference").status() == 404
-    expect refusal_in(prof.post(release_path, "")) == "409 site_open"
-    _ = prof.post("/sites/{flow}/lock", "")
-    expect refusal_in(prof.post(release_path, "")) == "409 no_reference"
+    expect refusal_in(release_site(prof, flow)) == "409 site_open"
+    _ = lock_site(prof, flow)
+    expect refusal_in(release_site(prof, flow)) == "409 no_reference"
 
     for site in [flow, dike] { _ = put_reference(prof, site, 50, [line("a", 100, 500)]) }
-    expect refusal_in(prof.post("/sites/{dike}/release", "")) == "409 site_open"
-    expect ann.post(release_path, "").status() == 403
-    expect prof.post("/sites/99/release", "").status() == 404
+    expect refusal_in(release_site(prof, dike)) == "409 site_open"
+    expect release_site(ann, flow).status() == 403
+    expect release_site(prof, 99).status() == 404
     expect ann.get(path).body == hidden.body
     expect ann.get("/sites/{flow}").json_at("released_at") == "null"
 
-    released = prof.post(release_path, "")
+    released = release_site(prof, flow)
     wait(1m)
-    for step in ["release", "lock"] {
-      expect prof.post("/sites/{flow}/{step}", "").body == released.body
-    }
+    expect release_site(prof, flow).body == released.body
+    expect lock_site(prof, flow).body == released.body
 
     expect ann.get("/sites").text_at("items.0.released_at") == released.text_at("released_at")
     corrected = put_reference(prof, flow, 20, [plane("b", 0, 0)], drop: ["a"])
@@ -162,9 +161,9 @@ test "releases that race one another and the lock all give one time, or find the
     (lock, first, second) = simulate(
       only: [],
       () => tasks.all(
-        () => prof.post("/sites/{site}/lock", ""),
-        () => prof.post("/sites/{site}/release", ""),
-        () => prof.post("/sites/{site}/release", ""),
+        () => lock_site(prof, site),
+        () => release_site(prof, site),
+        () => release_site(prof, site),
       ),
     )
 

@@ -1,13 +1,12 @@
 import json
 import keys
 import tasks
-import server/db
 import server/scenarios { Reply, TestClient, kill, start }
-import server/test_db
 import ./angles { Direction }
 import ./helpers {
-  ReferenceFit, add_site, enroll, id_of, ids_in, line, lock_and_release, log_in, marks_in_search,
-  plane, put_reference, search, send_fit, table_in, test_keys, with_server,
+  Course, ReferenceFit, add_site, enroll, id_of, ids_in, insert_fits, line, lock_and_release,
+  lock_site, log_in, marks_in_search, plane, put_reference, search, send_fit, table_in, test_keys,
+  with_server,
 }
 import ./references { Tolerance }
 import ./selection { Kind }
@@ -57,16 +56,7 @@ test "a student's search finds only their own fits" {
 test "a search and a mean take the same fit as the latest, however revisions are numbered" {
   with_server(() => {
     (_, bo) = set_up_class()
-    with db.Pool = db.new_pool(), db.Db = test_db.of_scene() {
-      for revision in [3, 2] {
-        _ = db.execute("""
-          insert into fit
-            (student_id, site_id, specimen_id, revision, kind, declination, inclination, deviation)
-          select student_id, site_id, specimen_id, {revision}, kind, 0, 0, 0 from fit where id = 4
-          """)
-      }
-    }
-
+    insert_fits("bo", "b", revisions: [3, 2])
     expect ids_in(search(bo, "is_latest and not is_over_limit")) == [7]
     expect bo.get("/sites/1/means/{id_of("bo")}").json_at("fit_ids") == "[7]"
   })
@@ -101,17 +91,9 @@ fn marks_in_pages(client: TestClient, sort: Str, size: Int) -> List<Text> {
   }
 }
 
-// Sites 1 and 2 have a limit of 50, and the specimens a to e.
-data Course { prof: TestClient, ann: TestClient, bob: TestClient }
-
 // Submits the fits 1 to 9.
-fn Course.new() -> Course {
-  prof = log_in("prof")
-  for name in ["Flow 1", "Flow 2"] {
-    _ = prof.post("/sites/{add_site(prof, name)}/specimens", `{"specimens":["e"]}`)
-  }
-
-  (ann, bob) = (enroll(prof, "ann"), enroll(prof, "bob"))
+fn course_with_fits() -> Course {
+  Course { prof, ann, bob } = Course.new()
   _ = send_fit(ann, 1, "a", 100, 700)
   _ = send_fit(ann, 1, "a", 100, 550)
   _ = send_fit(ann, 1, "b", 1790, -470)
@@ -185,7 +167,7 @@ fn Course.relax(self) {
 // These are the owner's worked cases, each of which goes on from the one before.
 test "fits are found and sorted by their angles and verdicts" {
   with_server(() => {
-    course = Course.new()
+    course = course_with_fits()
     course.show_marks()
     course.filter_and_sort()
     course.relax()
@@ -201,7 +183,7 @@ test "fits are found and sorted by their angles and verdicts" {
 
 test "nulls come last under any key, and only a test for them or a negation finds them" {
   with_server(() => {
-    course = Course.new()
+    course = course_with_fits()
     course.set_reference(50)
     course.check_order("-verdict", [3, 7, 6, 8, 1, 4, 2, 9, 5])
     course.check_order("verdict,-angle", [2, 4, 1, 8, 6, 7, 3, 9, 5])
@@ -228,12 +210,12 @@ fn probe_marks(student: TestClient) -> List<Text> {
 
 test "a student's search has angles and verdicts only at the sites that are released" {
   with_server(() => {
-    course = Course.new()
+    course = course_with_fits()
     before = probe_marks(course.ann)
     course.set_reference(50)
     _ = put_reference(course.prof, 2, 50, [line("a", 100, 400)])
     expect probe_marks(course.ann) == before
-    for site in [1, 2] { _ = course.prof.post("/sites/{site}/lock", "") }
+    for site in [1, 2] { _ = lock_site(course.prof, site) }
     expect probe_marks(course.ann) == before
 
     lock_and_release(course.prof, 2)
@@ -322,7 +304,7 @@ test "a search and a mark round alike where an angle is nearest to half a tenth"
 
 test "a search that races a new reference goes wholly by the old one or the new one" {
   with_server(() => {
-    course = Course.new()
+    course = course_with_fits()
     course.set_reference(50)
     before = course.prof.get("/fits?sort=-angle")
     fits = [line("a", 100, 510), line("e", 0, 0)]

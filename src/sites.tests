@@ -1,6 +1,6 @@
 import keys
 import server/scenarios { wait }
-import ./helpers { enroll, log_in, test_keys, with_server }
+import ./helpers { enroll, lock_site, log_in, test_keys, with_server }
 
 with scenarios
 with Keys, keys.KeyChecks = test_keys()
@@ -22,7 +22,7 @@ test "an instructor sets up a site, and students read it" {
     expect ann.post("/sites", `{"name":"Mine","max_deviation":50}`).status() == 403
     expect ann.post("/sites/{site}/specimens", `{"specimens":["f"]}`).status() == 403
     expect ann.put("/sites/{site}/limit", `{"max_deviation":900}`).status() == 403
-    expect ann.post("/sites/{site}/lock", "").status() == 403
+    expect lock_site(ann, site).status() == 403
   })
 }
 
@@ -77,9 +77,9 @@ test "a locked site doesn't change" {
   with_server(() => {
     prof = log_in("prof")
     site = helpers.add_site(prof, "Flow 1")
-    locked_at = prof.post("/sites/{site}/lock", "").text_at("locked_at")
+    locked_at = lock_site(prof, site).text_at("locked_at")
     wait(1m)
-    expect prof.post("/sites/{site}/lock", "").text_at("locked_at") == locked_at
+    expect lock_site(prof, site).text_at("locked_at") == locked_at
     expect prof.put("/sites/{site}/limit", `{"max_deviation":80}`).text_at("code") == "site_locked"
     expect prof.post("/sites/{site}/specimens", `{"specimens":["e"]}`).text_at("code")
       == "site_locked"
