@@ -2,14 +2,14 @@
 """Runs a large class through the built program: a rush, full quotas, and full references."""
 import os
 import random
-import subprocess
 import time
 import urllib.parse
 from concurrent.futures import ThreadPoolExecutor
 from datetime import datetime
 
 import paper
-from portal import call, enroll, running
+from database import execute
+from portal import add_site, call, enroll, running
 
 STUDENTS = int(os.environ.get("STUDENTS", 30))
 SPECIMENS = [f"core {n}" for n in range(200)]
@@ -22,11 +22,6 @@ def timed(token, path):
     result = call(token, "GET", path)
     print(f"{time.monotonic() - start:6.2f} s  GET {path}")
     return result
-
-
-def add_site(prof, name):
-    site = {"name": name, "max_deviation": LIMIT, "specimens": SPECIMENS}
-    return call(prof, "POST", "/sites", site)["id"]
 
 
 def random_fit(rng):
@@ -58,7 +53,7 @@ def check_mean(reported, submitted):
 
 def rush(prof, students):
     """Everyone submits at once, and goes on until the site is locked."""
-    site = add_site(prof, "Rush")
+    site = add_site(prof, "Rush", SPECIMENS, LIMIT)
     saved = []
 
     def work(student):
@@ -92,7 +87,7 @@ def rush(prof, students):
 
 def full_quotas(prof, students):
     """Each student has as many fits as are allowed, with one line and 199 planes, which is slow."""
-    site = add_site(prof, "Full")
+    site = add_site(prof, "Full", SPECIMENS, LIMIT)
     fill = f"""
         insert into fit
           (student_id, site_id, specimen_id, revision, kind, declination, inclination, deviation)
@@ -103,7 +98,7 @@ def full_quotas(prof, students):
         from generate_series(1, {MAX_FITS // len(SPECIMENS)}) revision, st_member member, specimen
         where member.role = 0 and site_id = {site} order by revision;
         analyze fit, specimen, site"""
-    subprocess.run(["psql", "-q", os.environ["DATABASE_URL"], "-c", fill], check=True)
+    execute(fill)
 
     fit = random_fit(random.Random(0))
     refusal = call(students[0]["token"], "POST", f"/sites/{site}/fits", fit, expect=(409,))
@@ -178,7 +173,7 @@ def full_marks(prof, students, site):
 def longest_names(prof):
     """A reference fits in one request, though json.dumps writes each character as 12 bytes."""
     names = [chr(0x20000 + n) * 100 for n in range(len(SPECIMENS))]
-    site = call(prof, "POST", "/sites", {"name": "Long", "max_deviation": LIMIT})["id"]
+    site = add_site(prof, "Long", [])
     for at in range(0, len(names), 50):
         call(prof, "POST", f"/sites/{site}/specimens", {"specimens": names[at:at + 50]})
     reference = slow_reference(names)

@@ -1,19 +1,19 @@
 #!/usr/bin/env python3
 """Checks that one student's reads can't keep the rest of the class waiting."""
-import contextlib
-import os
-import subprocess
 import time
 import urllib.parse
 from concurrent.futures import ThreadPoolExecutor
 
-from portal import call, enroll, running
+from database import execute, holding
+from portal import add_site, call, enroll, running
 
-PSQL = ["psql", "-qAt", "-v", "ON_ERROR_STOP=1", os.environ["DATABASE_URL"]]
 AT_ONCE = 32  # This is twice as many as the program has connections to the database.
 PATIENCE = 10  # In seconds, for a request that takes milliseconds by itself.
 LINE = {"specimen": "a", "kind": "line", "declination": 100, "inclination": 400}
 FIT = LINE | {"deviation": 10}
+
+# While this is held, no read of fits ends, whatever it asks for.
+STALL_FITS = "lock table fit, reference_fit; select 'locked'"
 
 
 def promptly(token, method, path, body=None):
@@ -24,11 +24,6 @@ def promptly(token, method, path, body=None):
     return reply
 
 
-def add_site(prof, name):
-    site = {"name": name, "max_deviation": 50, "specimens": ["a"]}
-    return call(prof, "POST", "/sites", site)["id"]
-
-
 def fill_quota(student, site):
     fill = f"""
         insert into fit
@@ -36,7 +31,7 @@ def fill_quota(student, site):
         select '{student["id"]}', site_id, id, revision, 'line', 0, 0, 10
         from generate_series(1, 2000) revision, specimen where site_id = {site} order by revision;
         analyze fit, specimen, site, st_member"""
-    subprocess.run(PSQL + ["-c", fill], check=True)
+    execute(fill)
 
 
 def search_for(conditions):
@@ -54,12 +49,12 @@ def flood(pool, student, path):
 
 def long_searches(prof, ann, bo):
     """Ann sends many long searches at once, and Bo submits a fit meanwhile."""
-    site = add_site(prof, "Searched")
+    site = add_site(prof, "Searched", ["a"])
     fill_quota(ann, site)
     call(prof, "PUT", f"/sites/{site}/reference", {"tolerance": 50, "fits": [LINE]})
     call(prof, "POST", f"/sites/{site}/lock")
     call(prof, "POST", f"/sites/{site}/release")
-    open_site = add_site(prof, "Open")
+    open_site = add_site(prof, "Open", ["a"])
     for condition in ("is_latest or id != {}", 'verdict = "match" or angle != {}'):
         search = search_for(f"({condition.format(n)})" for n in range(240))
         with ThreadPoolExecutor(AT_ONCE) as pool:
@@ -68,26 +63,17 @@ def long_searches(prof, ann, bo):
         assert any("items" in reply.result() for reply in sent)
 
 
-@contextlib.contextmanager
-def slow_fits():
-    """No read of fits ends until this does, whatever it asks for."""
-    with subprocess.Popen(PSQL, stdin=subprocess.PIPE, stdout=subprocess.PIPE, text=True) as psql:
-        print("begin; lock table fit, reference_fit; select 'locked';", file=psql.stdin, flush=True)
-        assert psql.stdout.readline().strip() == "locked"
-        yield
-
-
 def slow_reads(prof, ann, bo):
     """However slow Ann's reads are, others are served, and hers are answered in the end."""
-    site = f"/sites/{add_site(prof, 'Slow')}"
-    locked = f"/sites/{add_site(prof, 'Locked')}"
+    site = f"/sites/{add_site(prof, 'Slow', ['a'])}"
+    locked = f"/sites/{add_site(prof, 'Locked', ['a'])}"
     call(prof, "PUT", f"{locked}/reference", {"tolerance": 50, "fits": [LINE]})
     call(prof, "POST", f"{locked}/lock")
     call(prof, "POST", f"{locked}/release")
     means = (f"{locked}/mean", f"{site}/means/{ann['id']}")
     for path in ("/fits", *means, f"{locked}/reference", f"{locked}/marks/{ann['id']}"):
         expected = call(ann["token"], "GET", path)
-        with ThreadPoolExecutor(AT_ONCE) as pool, slow_fits():
+        with ThreadPoolExecutor(AT_ONCE) as pool, holding(STALL_FITS, printing="locked"):
             sent = flood(pool, ann, path)
             promptly(bo["token"], "GET", site)
             promptly(prof, "PUT", f"{site}/limit", {"max_deviation": 50})

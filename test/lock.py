@@ -3,42 +3,19 @@
 
 Each request has begun before any is saved, so one that reads the site before its turn sees it open.
 """
-import contextlib
 import itertools
-import os
-import subprocess
-import time
 from concurrent.futures import ThreadPoolExecutor
 from datetime import datetime
 
-from portal import call, enroll, running
+from database import FOR_A_ROW, holding, wait_for_queue
+from portal import add_site, call, enroll, running
 
-PSQL = ["psql", "-qAt", "-v", "ON_ERROR_STOP=1", os.environ["DATABASE_URL"]]
 LINE = {"specimen": "a", "kind": "line", "declination": 100, "inclination": 400, "deviation": 60}
 PLANE = {"specimen": "b", "kind": "plane", "declination": 900, "inclination": 0, "deviation": 10}
 
 
-@contextlib.contextmanager
-def holding(site):
-    with subprocess.Popen(PSQL, stdin=subprocess.PIPE, stdout=subprocess.PIPE, text=True) as psql:
-        print(f"begin; select id from site where id = {site} for no key update;", file=psql.stdin)
-        psql.stdin.flush()
-        assert psql.stdout.readline().strip() == str(site)
-        yield
-
-
-def wait_for_queue(length):
-    query = """select count(*) from pg_stat_activity
-        where datname = current_database() and wait_event in ('transactionid', 'tuple')"""
-    deadline = time.monotonic() + 20
-    while int(subprocess.check_output(PSQL + ["-c", query])) < length:
-        assert time.monotonic() < deadline, "a write didn't wait for the site's row"
-        time.sleep(0.005)
-
-
 def race(prof, ann, order):
-    new_site = {"name": " ".join(order), "max_deviation": 50, "specimens": ["a", "b"]}
-    site = call(prof, "POST", "/sites", new_site)["id"]
+    site = add_site(prof, " ".join(order), ["a", "b"])
     path = f"/sites/{site}"
     call(ann["token"], "POST", f"{path}/fits", LINE)  # This enters if the limit is raised.
     writes = {
@@ -57,10 +34,11 @@ def race(prof, ann, order):
         return call(*writes[name], expect=(200, 201, 409))
 
     sent = {}
-    with ThreadPoolExecutor(len(order)) as pool, holding(site):
+    hold_site = f"select id from site where id = {site} for no key update"
+    with ThreadPoolExecutor(len(order)) as pool, holding(hold_site, printing=site):
         for name in order:
             sent[name] = pool.submit(send, name)
-            wait_for_queue(len(sent))
+            wait_for_queue(len(sent), FOR_A_ROW)
 
     locked, at_lock = sent["lock"].result()
     saved = {name for name in writes if sent[name].result().get("code") != "site_locked"}

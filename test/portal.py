@@ -36,6 +36,11 @@ def enroll(prof, name, role="student"):
     return log_in(name)
 
 
+def add_site(prof, name, specimens, limit=50):
+    site = {"name": name, "max_deviation": limit, "specimens": specimens}
+    return call(prof, "POST", "/sites", site)["id"]
+
+
 @contextlib.contextmanager
 def running():
     """Runs the program, and gives the first instructor's token."""

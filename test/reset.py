@@ -1,14 +1,12 @@
 #!/usr/bin/env python3
 """Resets an instructor who is in the middle of inviting someone, and one who holds many codes."""
-import contextlib
 import os
-import subprocess
 import time
 from concurrent.futures import ThreadPoolExecutor
 
+from database import FOR_ANY_LOCK, holding, wait_for_queue
 from portal import call, enroll, running
 
-PSQL = ["psql", "-qAt", "-v", "ON_ERROR_STOP=1", os.environ["DATABASE_URL"]]
 CODES = int(os.environ.get("CODES", 2000))
 
 
@@ -22,33 +20,16 @@ def check_canceled(invitation):
     assert call(None, "POST", "/join", joining, expect=(403,))["code"] == "bad_code"
 
 
-@contextlib.contextmanager
-def holding(member):
-    with subprocess.Popen(PSQL, stdin=subprocess.PIPE, stdout=subprocess.PIPE, text=True) as psql:
-        hold = f"begin; select id from st_member where id = '{member['id']}' for update;"
-        print(hold, file=psql.stdin, flush=True)
-        assert psql.stdout.readline().strip() == member["id"]
-        yield
-
-
-def wait_for_queue(length):
-    query = """select count(*) from pg_stat_activity
-        where datname = current_database() and wait_event_type = 'Lock'"""
-    deadline = time.monotonic() + 20
-    while int(subprocess.check_output(PSQL + ["-c", query])) < length:
-        assert time.monotonic() < deadline, "a request didn't wait for the one before it"
-        time.sleep(0.005)
-
-
 def stalled_invitation(prof):
     """The assistant has been let in before the reset begins, but doesn't have the code yet."""
     assistant = enroll(prof, "stalled", "instructor")
     eve = invite({"token": prof}, "eve")
-    with ThreadPoolExecutor(2) as pool, holding(eve):
+    hold_eve = f"select id from st_member where id = '{eve['id']}' for update"
+    with ThreadPoolExecutor(2) as pool, holding(hold_eve, printing=eve["id"]):
         invitation = pool.submit(invite, assistant, "eve", again=True)
-        wait_for_queue(1)
+        wait_for_queue(1, FOR_ANY_LOCK)
         reset = pool.submit(call, prof, "POST", f"/members/{assistant['id']}/reset")
-        wait_for_queue(2)
+        wait_for_queue(2, FOR_ANY_LOCK)
 
     assert "code" in reset.result()
     check_canceled(invitation.result())

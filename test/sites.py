@@ -8,7 +8,7 @@ from dataclasses import dataclass
 
 import paper
 from paper import dot, nearest, total, unit
-from portal import call, enroll, running
+from portal import add_site, call, enroll, running
 
 SEED = os.environ.get("SEED", "1988")
 SPECIMENS = [f"core {n}" for n in range(200)]
@@ -77,8 +77,7 @@ def resting_place(lines, poles):
 def check(prof, student, name, draw):
     kind, title = SITES[name], f"{name} {SEED}.{draw}"
     fits = draw_fits(random.Random(title), kind)
-    new_site = {"name": title, "max_deviation": 50, "specimens": SPECIMENS[:len(fits)]}
-    path = f"/sites/{call(prof, 'POST', '/sites', new_site)['id']}"
+    path = f"/sites/{add_site(prof, title, SPECIMENS[:len(fits)])}"
     for specimen, fit in zip(SPECIMENS, fits):
         call(student["token"], "POST", f"{path}/fits", fit | {"specimen": specimen, "deviation": 9})
 
