@@ -253,7 +253,7 @@ release. Only the routes keep a locked site's specimens as they are.
 |-|-|-|
 | The mean, k and α95 | Against a second implementation of the paper's steps, on steep, reversed, scattered and plane-heavy sites, and against simulated sites whose true direction is known. Not against published data | test/sites.py, test/course.py, src/mean.tests |
 | `is_latest and not is_over_limit` finds the fits in a student's mean, and the tables agree with the routes | Against a plain model of a class, after each of many fits, limits and locks | src/model.tests |
-| Marks' angles are right, the tables of marks and grades agree with the routes, and a reference changes no mean, and no other field of a search | Against that model, which has another formula for angles, through new references and releases. Also the owner's worked cases, and 30 students with full quotas and 200 specimens | src/model.tests, src/marking.tests, src/marks.tests, test/course.py |
+| Marks' angles are right, the tables of marks and grades agree with the routes, and a reference changes no mean, and no other field of a search | Against that model, which has another formula for angles, through new references and releases. Also the owner's worked cases, and 30 students with full quotas and 200 specimens | src/model.tests, src/marking.tests, src/marking_routes.tests, test/course.py |
 | A search gives a latest fit its mark's angle and verdict, and filters, sorts and pages by them | Against the marks, on generated fits, at the edges of each verdict, on the directions that are hardest to round, and with full quotas. Also against that model, the owner's worked cases, and a race with a new reference | src/search.tests, src/model.tests, test/course.py |
 | An unreleased reference changes nothing that a student is sent | One class is played with and without references at an open and a locked site, and the replies are compared byte for byte. They include searches that filter and sort by angle and verdict | src/privacy.tests, src/search.tests |
 | A reference is replaced whole, and only a locked site that has one is released | On the running server, in races between instructors, and on a site from before there were references | src/references.tests, src/main.tests |

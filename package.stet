@@ -7,5 +7,5 @@ limits src/main.stet
 
   // One file says which rows a statement can reach. Plain SQL can reach any.
   only src/access may use server/tables
-  only src/means may use src/access.class_fits
+  only src/mean_routes may use src/access.class_fits
   nobody may use db.unchecked

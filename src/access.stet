@@ -76,7 +76,7 @@ pub Sites is row_ids.Table {
 
 pub fn sites() -> sql.Rows<Sites> { Sites.rows().read_only() }
 
-// Takes the site's turn, as `find_for_update` does, for a caller who may not edit it.
+// Holds the site's row, as `sites.find_to_change` does, for a caller who may not edit it.
 pub fn hold_site(edit tx: Tx, id: Int) {
   _ = error.found(tx.one<Int>("select id from {Sites.rows()} where id = {id} for no key update"))
 }

@@ -71,7 +71,7 @@ pub Migrations is db.Schema {
     // This is how a search finds whether a fit has been replaced.
     db.step("index_fit_series", "create index on fit (site_id, student_id, specimen_id, id)"),
 
-    // `now()` is when the transaction began, which is before its wait for the site's turn.
+    // `now()` is when the transaction began, which is before its wait for the site's row.
     db.step("date_fit_in_turn", "alter table fit alter submitted_at set default clock_timestamp()")
       .ignorable(),
 

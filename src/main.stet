@@ -15,22 +15,22 @@ import ./access { Role }
 import ./accounts
 import ./codes
 import ./database
+import ./downloads
 import ./fits
-import ./grading
-import ./marks
-import ./means
+import ./marking_routes
+import ./mean_routes
 import ./references
 import ./search
 import ./sites
 import ./turns
 
-// No route can write a fit until its transaction has the site's turn, and has seen the site open.
+// No route can write a fit until its transaction holds the site's row, and has seen the site open.
 claim before access.own_fits(_, site_id) inside db.change { sites.hold_open(_, site_id) returned _ }
 
 // Only the class's mean reads a classmate's fits for a student.
-claim never uses access.class_fits except [means.class_mean]
+claim never uses access.class_fits except [mean_routes.class_mean]
 
-// A search or a mean that's open to students can ask for its fits only during a turn.
+// A search or a mean that's open to students can ask for its fits only in the member's turn.
 claim before access.visible_fits(_) inside turns.read { true }
 claim before access.class_fits(_, _) inside turns.read { true }
 
@@ -39,16 +39,19 @@ claim before access.visible_reference(_, _) inside turns.read { true }
 claim before access.visible_answers(_) inside turns.read { true }
 
 // Only these routes reach a reference, so no mean of students' fits depends on one.
-claim never uses access.visible_reference except [references.show_reference, marks.student_marks]
+claim never uses access.visible_reference except [
+  references.show_reference,
+  marking_routes.student_marks,
+]
 
 claim never uses access.reference_of except [
   references.release,
-  grading.download_marks,
-  grading.download_grades,
+  downloads.download_marks,
+  downloads.download_grades,
 ]
 
 claim never uses access.visible_answers except [search.list_fits]
-claim never uses access.all_answers except [access.visible_answers, grading.download_fits]
+claim never uses access.all_answers except [access.visible_answers, downloads.download_fits]
 claim never uses access.references_to_edit except [references.set_reference]
 claim never uses access.reference_fits_to_edit except [references.set_reference]
 
@@ -71,11 +74,11 @@ fn add_routes(edit router: http.Router<Text>) {
   accounts.add_routes(edit router)
   sites.add_routes(edit router)
   fits.add_routes(edit router)
-  means.add_routes(edit router)
+  mean_routes.add_routes(edit router)
   references.add_routes(edit router)
-  marks.add_routes(edit router)
+  marking_routes.add_routes(edit router)
   search.add_routes(edit router)
-  grading.add_routes(edit router)
+  downloads.add_routes(edit router)
   router.health("/healthz", () => true)
 }
 
@@ -86,7 +89,7 @@ fn main() {
   http_config = http.Config { max_body: 65_536, staff_role: Int(Role.instructor) }
   http_config.validate(host)  // This comes first, since a migration can't be undone.
 
-  // Each write to a site, its specimens or its fits first locks the site's row, so they take turns.
+  // Each write to a site, its specimens or its fits first holds the site's row, so they queue.
   // Serializable transactions would keep conflicting when a class submits at once.
   var opened = db.open_from_settings(db.all_read_committed())
   opened.migrate<database.Migrations>()

@@ -124,9 +124,9 @@ fn mark(fit: Fit, answer: ReferenceFit, limit: Deviation, tolerance: Tolerance) 
 
   // However wide the tolerance is, a line that points away from the reference's earns no credit,
   // and one that doesn't is never called reversed.
-  spec turn = fit.direction.angle_to(answer.direction)
-  claim if fit.kind == :line and result.verdict == :matched { turn <= 900 }
-  claim if result.verdict == :reversed { turn > 900 }
+  spec apart = fit.direction.angle_to(answer.direction)
+  claim if fit.kind == :line and result.verdict == :matched { apart <= 900 }
+  claim if result.verdict == :reversed { apart > 900 }
 
   angle = angle_between(fit, answer)
   verdict: Verdict = if fit.deviation > limit {

@@ -49,7 +49,7 @@ fn Reference.vectors_of(self, kind: Kind) -> List<angles.Vector> {
   @fits.filter(fit => fit.kind == kind).map(fit => fit.direction.unit_vector())
 }
 
-// `tx` has to be a snapshot or hold the site's turn, or this may mix two references.
+// `tx` has to be a snapshot or hold the site's row, or this may mix two references.
 pub fn find(edit tx: Tx, rows: ReferenceRows) -> Reference? {
   tolerance = try tx.one<Tolerance>("select tolerance from {rows.reference}")
   fits = tx.all<ReferenceFit>("""
@@ -102,7 +102,7 @@ data NewReference is Json { tolerance: Tolerance, fits: NewFits, drop: List<Text
 data Prepared { site_id: Int, reference: Reference, drop: List<Text>, reply: ReferenceView }
 
 // This runs before the transaction, so that a slow mean holds neither a connection nor the site's
-// turn. What it checks stays true, since sites and specimens are never renamed or removed.
+// row. What it checks stays true, since sites and specimens are never renamed or removed.
 fn prepare(
   _: Staff<Text>,
   take _key: http.CallKey,
@@ -146,9 +146,9 @@ fn set_reference(instructor: Staff<Text>, edit tx: Tx, prepared: Prepared) -> Re
   claim never uses mean.combine
 
   Prepared { site_id, reference, drop, reply } = prepared
-  _ = sites.find_to_change(edit tx, instructor, site_id)  // This takes the site's turn.
+  _ = sites.find_to_change(edit tx, instructor, site_id)  // This holds the site's row.
 
-  // This is read in that turn, so it has any reference that was saved while this one waited.
+  // This is read after that wait, so it has any reference that was saved meanwhile.
   fits = access.reference_fits_to_edit(instructor)
   current = tx.all<Text>("""
     select specimen.name

@@ -65,7 +65,7 @@ fn Site.check_open(self) {
 // Fails unless the site is open. Other writes to it then wait for this transaction, so fits are
 // saved in the order of their ids, and none is saved after an instructor's lock has been answered.
 pub fn hold_open(edit tx: Tx, id: Int) {
-  // The site is read after the wait for its turn, when it can no longer change.
+  // The site is read after the wait for its row, when it can no longer change.
   claim before find(_, found_id) { access.hold_site(_, found_id) returned _ }
   claim if succeeds { last find(_, id) returned site and site.locked_at is none }
 
@@ -73,6 +73,7 @@ pub fn hold_open(edit tx: Tx, id: Int) {
   find(edit tx, id).check_open()
 }
 
+// Holds the site's row until the transaction ends, so that other writes to the site wait.
 pub fn find_to_change(edit tx: Tx, instructor: Staff<Text>, id: Int) -> Site {
   error.found(tx.find_for_update<Site>(access.sites_to_edit(instructor), id))
 }

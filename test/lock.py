@@ -1,7 +1,7 @@
 #!/usr/bin/env python3
 """Queues a fit, a new limit, a new specimen and the lock on a site's row, in all 24 orders.
 
-Each request has begun before any is saved, so one that reads the site before its turn sees it open.
+Each has begun before any is saved, so one that reads the site before holding its row sees it open.
 """
 import itertools
 from concurrent.futures import ThreadPoolExecutor
