@@ -1,5 +1,6 @@
 // The tables that instructors download for grading.
 import csv { Csv }
+import error
 import format
 import server/db { Tx }
 import server/http { Later, Request, Response, Staff }
@@ -8,6 +9,7 @@ import server/members_sql
 import server/sheets
 import server/verbs { Verbs }
 import ./access { Role, Submission }
+import ./fits { fits_at }
 import ./marking { Grade, Mark }
 import ./mean { Mean }
 import ./parameters
@@ -41,6 +43,63 @@ fn download_fits(instructor: Staff<Text>, request: Request, wanted: Later<Search
   })
 
   sheets.download("fits.csv", sheet)
+}
+
+data WantedSites is http.Query { site_id: Int? = none }
+
+fn WantedSites.ids(self) -> List<Int> {
+  if @site_id is some(id) { return [id] }
+  db.all<Int>("select id from {access.sites()} order by name")
+}
+
+// Makes a table one site at a time, so that only one site's fits are in memory. `read` gets what a
+// site's rows are made from, or none to leave the site out. `rows_for` then makes them, without
+// holding a connection. It's given the members in the order of their names.
+fn download_by_site<Read, T: Csv + Copy + Owned>(
+  file_name: Str,
+  request: Request,
+  wanted: Later<WantedSites>,
+  read: fn(edit Tx, Int) -> Read? fails error.Error,
+  rows_for: pure fn(Read, [Member]) -> List<T>,
+) -> Response {
+  parameters.allow_only(request, ["site_id"])
+  ids = wanted.read().ids()
+  members = members_sql.list().items.sorted_by(member => member.name[..])
+  var sheet = csv.Writer.for_people(',')
+  sheet.write_header<T>()
+  for id in ids {
+    found = db.snapshot(tx => read(edit tx, id)) else continue
+    for row in request.compute(() => rows_for(found, members)) { write(edit sheet, row) }
+  }
+
+  sheets.download(file_name, sheet)
+}
+
+// The whole class's fits at one site.
+data ClassWork { site: Site, fits: List<Fit> }
+
+fn read_work(edit tx: Tx, instructor: Staff<Text>, id: Int) -> ClassWork {
+  site = sites.find(edit tx, id)
+  ClassWork { site, fits: fits_at(edit tx, access.all_fits(instructor), id) }
+}
+
+// Returns none, and reads no fits, if the site has no reference.
+fn read_marked_work(edit tx: Tx, instructor: Staff<Text>, id: Int) -> (ClassWork, Reference)? {
+  site = sites.find(edit tx, id)
+  reference = try references.find(edit tx, access.reference_of(instructor, site))
+  (ClassWork { site, fits: fits_at(edit tx, access.all_fits(instructor), id) }, reference)
+}
+
+// One student's fits at one site.
+data Work { student: Text, fits: List<Fit> }
+
+// Every student has a row at every site, so that missing work shows. One who has since been invited
+// again as an instructor keeps a row wherever they have fits.
+fn ClassWork.by_student(self, members: [Member]) -> List<Work> {
+  by_id = @fits.group_by(fit => fit.student_id)
+  members
+    .filter(member => Role.of_rank(member.role) == :student or by_id.has(member.id))
+    .map(member => Work { student: member.name, fits: by_id.get(member.id) else [] })
 }
 
 data MeanRow is Csv {
@@ -80,32 +139,9 @@ fn MeanRow.of(site: Site, student: Text?, fits: [Fit]) -> MeanRow {
   }
 }
 
-data WantedSites is http.Query { site_id: Int? = none }
-
-fn site_ids(request: Request, wanted: Later<WantedSites>) -> List<Int> {
-  parameters.allow_only(request, ["site_id"])
-  if wanted.read().site_id is some(id) { return [id] }
-  db.all<Int>("select id from {access.sites()} order by name")
-}
-
-fn members_by_name() -> List<Member> {
-  members_sql.list().items.sorted_by(member => member.name[..])
-}
-
-fn fits_at(edit tx: Tx, instructor: Staff<Text>, site_id: Int) -> List<Fit> {
-  tx.all<Fit>("select * from {access.all_fits(instructor)} where site_id = {site_id} order by id")
-}
-
-// One student's fits at one site.
-data Work { student: Text, fits: List<Fit> }
-
-// Every student has a row at every site, so that missing work shows. One who has since been invited
-// again as an instructor keeps a row wherever they have fits.
-fn work_by_student(members: [Member], fits: [Fit]) -> List<Work> {
-  by_student = fits.group_by(fit => fit.student_id)
-  members
-    .filter(member => Role.of_rank(member.role) == :student or by_student.has(member.id))
-    .map(member => Work { student: member.name, fits: by_student.get(member.id) else [] })
+fn mean_rows(class: ClassWork, members: [Member]) -> List<MeanRow> {
+  [MeanRow.of(class.site, none, class.fits)]
+    + class.by_student(members).map(work => MeanRow.of(class.site, work.student, work.fits))
 }
 
 fn download_means(
@@ -113,56 +149,26 @@ fn download_means(
   request: Request,
   wanted: Later<WantedSites>,
 ) -> Response {
-  ids = site_ids(request, wanted)
-  members = members_by_name()
-  var sheet = csv.Writer.for_people(',')
-  sheet.write_header<MeanRow>()
-  for id in ids {
-    (site, fits) = db.snapshot(tx => (sites.find(edit tx, id), fits_at(edit tx, instructor, id)))
-    rows = request.compute(() => {
-      [MeanRow.of(site, none, fits)]
-        + work_by_student(members, fits).map(work => MeanRow.of(site, work.student, work.fits))
-    })
-
-    for row in rows { write(edit sheet, row) }
-  }
-
-  sheets.download("means.csv", sheet)
-}
-
-// Has the rows that `rows_for` makes of each wanted site that has a reference.
-fn marked_sheet<T: Csv + Copy + Owned>(
-  instructor: Staff<Text>,
-  request: Request,
-  wanted: Later<WantedSites>,
-  rows_for: pure fn(Site, Reference, [Work]) -> List<T>,
-) -> csv.Writer {
-  ids = site_ids(request, wanted)
-  members = members_by_name()
-  var sheet = csv.Writer.for_people(',')
-  sheet.write_header<T>()
-  for id in ids {
-    (site, reference, fits) =
-      db.snapshot(tx => read_if_marked(edit tx, instructor, id)) else continue
-    rows = request.compute(() => rows_for(site, reference, work_by_student(members, fits)))
-    for row in rows { write(edit sheet, row) }
-  }
-
-  sheet
-}
-
-fn read_if_marked(edit tx: Tx, instructor: Staff<Text>, id: Int) -> (Site, Reference, List<Fit>)? {
-  site = sites.find(edit tx, id)
-  reference = try references.find(edit tx, access.reference_of(instructor, site))
-  (site, reference, fits_at(edit tx, instructor, id))
+  download_by_site(
+    "means.csv",
+    request,
+    wanted,
+    (tx, id) => some(read_work(edit tx, instructor, id)),
+    mean_rows,
+  )
 }
 
 data MarkRow is Csv { site: Text, student: Text, mark: format.Flat<Mark> }
 
-fn mark_rows(site: Site, reference: Reference, class: [Work]) -> List<MarkRow> {
-  class.flat_map(work => {
-    marks = marking.marks(work.fits, site.max_deviation, reference)
-    marks.map(mark => MarkRow { site: site.name, student: work.student, mark: format.Flat(mark) })
+fn mark_rows(marked: (ClassWork, Reference), members: [Member]) -> List<MarkRow> {
+  (class, reference) = marked
+  class.by_student(members).flat_map(work => {
+    marks = marking.marks(work.fits, class.site.max_deviation, reference)
+    marks.map(mark => MarkRow {
+      site: class.site.name,
+      student: work.student,
+      mark: format.Flat(mark),
+    })
   })
 }
 
@@ -171,17 +177,24 @@ fn download_marks(
   request: Request,
   wanted: Later<WantedSites>,
 ) -> Response {
-  sheets.download("marks.csv", marked_sheet(instructor, request, wanted, mark_rows))
+  download_by_site(
+    "marks.csv",
+    request,
+    wanted,
+    (tx, id) => read_marked_work(edit tx, instructor, id),
+    mark_rows,
+  )
 }
 
 data GradeRow is Csv { site: Text, student: Text, matches: Int, out_of: Int, mean_angle: Int? }
 
-fn grade_rows(site: Site, reference: Reference, class: [Work]) -> List<GradeRow> {
+fn grade_rows(marked: (ClassWork, Reference), members: [Member]) -> List<GradeRow> {
+  (class, reference) = marked
   reference_mean = reference.mean()
-  class.map(work => {
+  class.by_student(members).map(work => {
     Grade { matches, out_of, mean_angle, marks: _ } =
-      marking.grade(work.fits, site.max_deviation, reference, reference_mean)
-    GradeRow { site: site.name, student: work.student, matches, out_of, mean_angle }
+      marking.grade(work.fits, class.site.max_deviation, reference, reference_mean)
+    GradeRow { site: class.site.name, student: work.student, matches, out_of, mean_angle }
   })
 }
 
@@ -190,5 +203,11 @@ fn download_grades(
   request: Request,
   wanted: Later<WantedSites>,
 ) -> Response {
-  sheets.download("grades.csv", marked_sheet(instructor, request, wanted, grade_rows))
+  download_by_site(
+    "grades.csv",
+    request,
+    wanted,
+    (tx, id) => read_marked_work(edit tx, instructor, id),
+    grade_rows,
+  )
 }

@@ -6,12 +6,17 @@ import server/db { Tx }
 import server/http { Created }
 import server/row
 import server/verbs { Verbs }
-import ./access { Student }
+import ./access { Fits, Student }
 import ./angles { Deviation, Direction, Inclination }
-import ./selection { Kind }
+import ./selection { Fit, Kind }
 import ./sites
 
 pub fn add_routes(edit router: http.Router<Text>) { router.change("POST /sites/:id/fits", submit) }
+
+// Reads those of `rows` that are at one site, with every revision, in the order they were saved.
+pub fn fits_at(edit tx: Tx, rows: sql.Rows<Fits>, site_id: Int) -> List<Fit> {
+  tx.all<Fit>("select * from {rows} where site_id = {site_id} order by id")
+}
 
 // For one student at one site, counting revisions.
 const max_fits = 2_000

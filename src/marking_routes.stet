@@ -3,9 +3,9 @@ import server/db
 import server/http { MaybeStaff, Request }
 import server/verbs { Verbs }
 import ./access
+import ./fits { fits_at }
 import ./marking { Grade }
 import ./references
-import ./selection { Fit }
 import ./sites
 import ./turns
 
@@ -32,7 +32,7 @@ fn student_marks(user: MaybeStaff<Text>, request: Request, id: Int, student_id: 
       (
         found,
         references.find_or_404(edit tx, access.visible_reference(user, found)),
-        tx.all<Fit>("select * from {rows} where site_id = {id} order by id"),
+        fits_at(edit tx, rows, id),
       )
     })
 

@@ -4,6 +4,7 @@ import server/db { Tx }
 import server/http { MaybeStaff, Request }
 import server/verbs { Verbs }
 import ./access
+import ./fits { fits_at }
 import ./mean
 import ./selection { Fit }
 import ./sites { Site }
@@ -38,10 +39,7 @@ fn student_mean(user: MaybeStaff<Text>, request: Request, id: Int, student_id: S
   turns.read(user.caller.id, () => {
     (site, fits) = db.snapshot(tx => {
       rows = access.student_fits(edit tx, user, student_id)
-      (
-        sites.find(edit tx, id),
-        tx.all<Fit>("select * from {rows} where site_id = {id} order by id"),
-      )
+      (sites.find(edit tx, id), fits_at(edit tx, rows, id))
     })
 
     request.compute(() => mean.of(fits, site.max_deviation))
