@@ -1,5 +1,4 @@
 // Which rows a caller may reach. A statement can name a table only through one of these functions.
-import csv { Csv }
 import error
 import json { Json }
 import sql { Row }
@@ -10,8 +9,7 @@ import server/members_sql
 import server/row_ids
 import server/tables
 import server/verbs
-import ./angles { Angle, Declination, Deviation, Direction, Inclination }
-import ./marking { Verdict }
+import ./angles { Direction }
 import ./references { Tolerance }
 import ./selection { Fit, Kind }
 import ./sites { Site }
@@ -51,6 +49,9 @@ pub Student is verbs.Caller<Text> {
 pub fn member_name(edit tx: Tx, _: Staff<Text>, id: Str) -> Text? {
   tx.one<Text>("select name from {members_sql.member_names()} member where id = {id}")
 }
+
+// For a join, to name the students of fits that the caller may already see.
+pub fn member_names() -> sql.Rows<members_sql.MemberName> { members_sql.member_names() }
 
 pub type Codes {}
 Codes is tables.Shared { name = "code" }
@@ -213,84 +214,4 @@ pub fn class_fits(user: MaybeStaff<Text>, site: Site) -> sql.Rows<Fit> {
   }
 
   Fits.whole().any_owner_read<Fit>("site_id = {site.id}")
-}
-
-// A fit with what a person needs to make sense of it.
-pub data Submission is Csv, Row {
-  id: Int,
-  student_id: Text,
-  student: Text,
-  site_id: Int,
-  site: Text,
-  specimen: Text,
-  revision: Int,
-  kind: Kind,
-  declination: Declination,
-  inclination: Inclination,
-  deviation: Deviation,
-  is_latest: Bool,
-  is_over_limit: Bool,
-  submitted_at: Moment,
-  angle: Angle?,
-  verdict: Verdict?,
-}
-
-pub Submission is Json { writes_null = true }
-
-// The angle between the directions of `fit` and `answer`. Rounding error can take its cosine
-// past 1.
-const tenths_apart: Sql = """
-  round(1800 / pi() * acos(greatest(-1, least(1,
-    sin(fit.inclination * pi() / 1800) * sin(answer.inclination * pi() / 1800)
-      + cos(fit.inclination * pi() / 1800) * cos(answer.inclination * pi() / 1800)
-        * cos((fit.declination - answer.declination) * pi() / 1800)))))::integer
-  """
-
-// `fits` has to have all of a student's revisions, or none. `is_latest` and `is_over_limit` have to
-// mean what they do in selection.stet, which model.tests checks. `later` is a join, because
-// Postgres would compile and run a subquery once for each time that a filter names `is_latest`.
-//
-// `angle` and `verdict` have to be what marking.stet gives, which search.tests checks. They're
-// worked out here so that the database can filter, sort and page by them. Each `limit 1` keeps
-// Postgres from copying that work to every place that names its result.
-pub fn submissions(fits: sql.Rows<Fits>, answers: sql.Rows<Answer>) -> sql.Rows<Submission> {
-  """
-    select fit.id, fit.student_id, member.name as student, fit.site_id, site.name as site,
-      specimen.name as specimen, fit.revision, fit.kind, fit.declination, fit.inclination,
-      fit.deviation, fit.deviation > site.max_deviation as is_over_limit, fit.submitted_at,
-      later.id is null as is_latest, mark.angle, mark.verdict
-    from {fits} fit
-    join {sites()} site on site.id = fit.site_id
-    join {specimens()} specimen on specimen.id = fit.specimen_id
-    join {members_sql.member_names()} member on member.id = fit.student_id
-    left join lateral (
-      select other.id from {fits} other
-      where other.site_id = fit.site_id and other.student_id = fit.student_id
-        and other.specimen_id = fit.specimen_id and other.id > fit.id
-      limit 1
-    ) later on true
-    left join lateral (
-      select angle, case
-          when fit.deviation > site.max_deviation then 'over_limit'
-          when fit.kind <> compared.kind then 'other_kind'
-          when angle <= tolerance then 'match'
-          when fit.kind = 'line' and angle >= 1800 - tolerance then 'reversed'
-          else 'off'
-        end as verdict
-      from (
-        select answer.kind, answer.tolerance, {tenths_apart} as apart
-        from {answers} answer
-        where answer.site_id = fit.site_id and answer.specimen_id = fit.specimen_id
-        limit 1
-      ) compared
-      cross join lateral (
-        select case
-            when fit.kind <> compared.kind then abs(compared.apart - 900)
-            when fit.kind = 'plane' then least(compared.apart, 1800 - compared.apart)
-            else compared.apart
-          end as angle
-      ) by_kind
-      limit 1
-    ) mark on true
-    """
 }

@@ -8,13 +8,13 @@ import server/members { Member }
 import server/members_sql
 import server/sheets
 import server/verbs { Verbs }
-import ./access { Role, Submission }
+import ./access { Role }
 import ./fits { fits_at }
 import ./marking { Grade, Mark }
 import ./mean { Mean }
 import ./parameters
 import ./references { Reference }
-import ./search { Search }
+import ./search { Search, Submission }
 import ./selection { Fit }
 import ./sites { Site }
 
@@ -34,7 +34,7 @@ fn write<T: Csv>(edit sheet: csv.Writer, record: T) {
 
 fn download_fits(instructor: Staff<Text>, request: Request, wanted: Later<Search>) -> Response {
   parameters.allow_only(request, ["filter", "sort"])
-  submissions = access.submissions(access.all_fits(instructor), access.all_answers(instructor))
+  submissions = search.submissions(access.all_fits(instructor), access.all_answers(instructor))
   query = wanted.read().over(submissions)
   var sheet = csv.Writer.for_people(',')
   sheet.write_header<Submission>()

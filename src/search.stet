@@ -1,5 +1,7 @@
 // Searches submissions. Instructors search the whole class's, and a student their own.
+import csv { Csv }
 import filters { Filter, Operand, Value }
+import json { Json }
 import sql { Row }
 import time
 import server/db { Page }
@@ -7,29 +9,136 @@ import server/db_query { column }
 import server/http { Later, MaybeStaff, Request }
 import server/owned
 import server/verbs { Verbs }
-import ./access { Submission }
+import ./access { Answer, Fits }
+import ./angles { Angle, Declination, Deviation, Inclination }
+import ./marking { Verdict }
 import ./parameters
+import ./selection { Kind }
 import ./turns
 
 pub fn add_routes(edit router: http.Router<Text>) { router.read("GET /fits", list_fits) }
 
+// A fit with what a person needs to make sense of it.
+pub data Submission is Csv, Row {
+  id: Int,
+  student_id: Text,
+  student: Text,
+  site_id: Int,
+  site: Text,
+  specimen: Text,
+  revision: Int,
+  kind: Kind,
+  declination: Declination,
+  inclination: Inclination,
+  deviation: Deviation,
+  is_latest: Bool,
+  is_over_limit: Bool,
+  submitted_at: Moment,
+  angle: Angle?,
+  verdict: Verdict?,
+}
+
+pub Submission is Json { writes_null = true }
+
+// `fits` has to have all of a student's revisions, or none. `later` has a row if a fit has been
+// replaced, and `mark` has one if a reference has its specimen. They're joins with a `limit 1`, or
+// Postgres would compile and run them once for each time that a filter names their results.
+//
+// `is_latest` and `is_over_limit` have to mean what they do in selection.stet, which model.tests
+// checks. `angle` and `verdict` have to be what marking.stet gives, which search.tests checks.
+// They're all worked out again here so that the database can filter, sort and page by them.
+pub fn submissions(fits: sql.Rows<Fits>, answers: sql.Rows<Answer>) -> sql.Rows<Submission> {
+  """
+    select fit.id, fit.student_id, member.name as student, fit.site_id, site.name as site,
+      specimen.name as specimen, fit.revision, fit.kind, fit.declination, fit.inclination,
+      fit.deviation, fit.deviation > site.max_deviation as is_over_limit, fit.submitted_at,
+      later.id is null as is_latest, mark.angle, mark.verdict
+    from {fits} fit
+    join {access.sites()} site on site.id = fit.site_id
+    join {access.specimens()} specimen on specimen.id = fit.specimen_id
+    join {access.member_names()} member on member.id = fit.student_id
+    left join lateral (select other.id from {fits} other where {replaces_fit} limit 1) later on true
+    left join lateral (
+      select angle, {verdict_by_angle} as verdict
+      from (
+        select answer.kind, answer.tolerance, {tenths_apart} as apart
+        from {answers} answer
+        where answer.site_id = fit.site_id and answer.specimen_id = fit.specimen_id
+        limit 1
+      ) compared
+      cross join lateral (select {angle_by_kind} as angle) by_kind
+      limit 1
+    ) mark on true
+    """
+}
+
+// A fit is the latest unless its student has submitted another for its specimen since.
+const replaces_fit: Sql = """
+  other.site_id = fit.site_id and other.student_id = fit.student_id
+    and other.specimen_id = fit.specimen_id and other.id > fit.id
+  """
+
+// How far a fit's direction is from the reference's. Rounding error can take the cosine past 1.
+const tenths_apart: Sql = """
+  round(1800 / pi() * acos(greatest(-1, least(1,
+    sin(fit.inclination * pi() / 1800) * sin(answer.inclination * pi() / 1800)
+      + cos(fit.inclination * pi() / 1800) * cos(answer.inclination * pi() / 1800)
+        * cos((fit.declination - answer.declination) * pi() / 1800)))))::integer
+  """
+
+// The fit's angle. A circle is 900 from its pole, and a pole and its opposite are the same plane.
+const angle_by_kind: Sql = """
+  case
+    when fit.kind <> compared.kind then abs(compared.apart - 900)
+    when fit.kind = 'plane' then least(compared.apart, 1800 - compared.apart)
+    else compared.apart
+  end
+  """
+
+// The fit's verdict, which is the first of these that applies.
+const verdict_by_angle: Sql = """
+  case
+    when fit.deviation > site.max_deviation then 'over_limit'
+    when fit.kind <> compared.kind then 'other_kind'
+    when angle <= compared.tolerance then 'match'
+    when fit.kind = 'line' and angle >= 1800 - compared.tolerance then 'reversed'
+    else 'off'
+  end
+  """
+
 pub data Search is http.Query { filter: Text = "", sort: Text = "" }
 
 // Fails with 400 if the filter or the sort order is invalid.
-pub fn Search.over(self, submissions: sql.Rows<Submission>) -> db_query.Query {
+pub fn Search.over(self, rows: sql.Rows<Submission>) -> db_query.Query {
   filter = if @filter.is_blank() { filters.everything() } else { filters.parse(@filter) }
   sort = filters.parse_sort(@sort).map(with_nulls_last)
+  check_as_written(rows, filter, sort)
+  query_by_day(rows, filter, sort)
+}
 
-  // The filter is checked as it was written. It then runs as a rule, which can read a hidden field.
-  _ = db_query.build("fits", filter, sort, _ => table_of(submissions, filters.everything()))
-  db_query.build("fits", filters.everything(), sort, _ => table_of(submissions, by_day(filter)))
+// The library checks a search only by building its query, so this builds one and drops it. That
+// way a refusal, and the limit on a filter's length, go by what the caller wrote.
+fn check_as_written(rows: sql.Rows<Submission>, filter: Filter, sort: [filters.Sort]) {
+  _ = db_query.build("fits", filter, sort, _ => table_of(rows, rule: filters.everything()))
+}
+
+// `by_day` makes the filter read `submitted_on`, which is hidden from callers. The library lets
+// only a table's rule read a hidden field, so the filter is passed as that. A bad rule would get
+// 500, so check the filter first.
+fn query_by_day(
+  rows: sql.Rows<Submission>,
+  filter: Filter,
+  sort: [filters.Sort],
+) -> db_query.Query {
+  db_query.build("fits", filters.everything(), sort, _ => table_of(rows, rule: by_day(filter)))
 }
 
 data Dated is Row { submission: Submission, submitted_on: time.Date }
 
-fn table_of(submissions: sql.Rows<Submission>, take rule: Filter) -> db_query.Table {
+// Tells the library which fields there are. It leaves out the rows that don't meet `rule`.
+fn table_of(rows: sql.Rows<Submission>, take rule: Filter) -> db_query.Table {
   dated: sql.Rows<Dated> = """
-    select *, (submitted_at at time zone 'UTC')::date as submitted_on from {submissions} submission
+    select *, (submitted_at at time zone 'UTC')::date as submitted_on from {rows} submission
     """
   db_query.table(
     dated,
@@ -101,7 +210,7 @@ fn list_fits(
   parameters.allow_only(request, ["filter", "sort", "limit", "after"])
   (search, page) = (wanted.read(), paging.read().page())
   turns.read(user.caller.id, () => {
-    submissions = access.submissions(access.visible_fits(user), access.visible_answers(user))
-    search.over(submissions).page<Submission>(page)
+    visible = submissions(access.visible_fits(user), access.visible_answers(user))
+    search.over(visible).page<Submission>(page)
   })
 }
