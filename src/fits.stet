@@ -46,7 +46,7 @@ fn submit(student: Student, edit tx: Tx, id: Int, new: NewFit) -> Created<SavedF
   sites.hold_open(edit tx, id)
   specimen_id = tx.one<Int>(
     "select id from {access.specimens()} where site_id = {id} and name = {new.specimen}"
-  ) else fail error.bad_request("the site has no such specimen", code: "unknown_specimen")
+  ) else fail sites.unknown_specimen()
 
   fits = access.own_fits(student, id)
   earlier = row.required(tx.one<EarlierFits>("""

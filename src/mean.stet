@@ -72,14 +72,23 @@ pub fn of(submitted: [Fit], limit: Deviation) -> Listed {
   claim if mean.status != :found { mean.precision is none }
 
   fits = selection.select(submitted, limit)
-  Listed {
-    mean: format.Flat(combine(vectors_of(fits, :line), vectors_of(fits, :plane))),
-    fit_ids: fits.map(fit => fit.id).sorted(),
-  }
+  directions = fits.map(fit => (fit.kind, fit.direction))
+  prove identical(vectors_of(directions, :line), line_vectors)
+  prove identical(vectors_of(directions, :plane), pole_vectors)
+  Listed { mean: format.Flat(of_directions(directions)), fit_ids: fits.map(fit => fit.id).sorted() }
+}
+
+// The mean of all of these, which may be students' fits or a reference's.
+pub fn of_directions(fits: [(Kind, Direction)]) -> Mean {
+  combine(vectors_of(fits, :line), vectors_of(fits, :plane))
+}
+
+fn vectors_of(fits: [(Kind, Direction)], wanted: Kind) -> List<Vector> {
+  fits.filter(((kind, _)) => kind == wanted).map(((_, direction)) => direction.unit_vector())
 }
 
 // Takes the unit vectors of the lines, and of the planes' poles.
-pub fn combine(lines: [Vector], poles: [Vector]) -> Mean {
+fn combine(lines: [Vector], poles: [Vector]) -> Mean {
   claim result.lines == lines.size and result.planes == poles.size
   claim (result.status == :no_lines) == lines.is_empty()
   claim (result.cone is not none) == (result.status == :found and lines.size + poles.size >= 3)
@@ -127,10 +136,6 @@ spec fn Mean.reports(self, lines: [Vector], poles: [Vector]) -> Bool {
     and @inclination == some(direction.inclination)
     and identical(@precision, scatter.precision().map(k => k.round_to(1)))
     and (@cone is none or @cone == some(scatter.cone()))
-}
-
-fn vectors_of(fits: [Fit], kind: Kind) -> List<Vector> {
-  fits.filter(fit => fit.kind == kind).map(fit => fit.direction.unit_vector())
 }
 
 fn sum(vectors: [Vector]) -> Vector {

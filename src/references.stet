@@ -43,10 +43,8 @@ pub data ReferenceFit is Row {
 // The fits are in the order of the site's specimens.
 pub data Reference { tolerance: Tolerance, fits: List<ReferenceFit> }
 
-pub fn Reference.mean(self) -> Mean { mean.combine(@vectors_of(:line), @vectors_of(:plane)) }
-
-fn Reference.vectors_of(self, kind: Kind) -> List<angles.Vector> {
-  @fits.filter(fit => fit.kind == kind).map(fit => fit.direction.unit_vector())
+pub fn Reference.mean(self) -> Mean {
+  mean.of_directions(@fits.map(fit => (fit.kind, fit.direction)))
 }
 
 // `tx` has to be a snapshot or hold the site's row, or this may mix two references.
@@ -125,8 +123,7 @@ fn NewReference.checked_against(self, specimens: [Specimen]) -> Reference {
   ids = Map.of(specimens, specimen => (specimen.name, specimen.id.value))
   var seen = Set<Int>(), fits = List<ReferenceFit>()
   for fit in @fits {
-    specimen_id = ids.get(fit.specimen)
-      else fail error.bad_request("the site has no such specimen", code: "unknown_specimen")
+    specimen_id = ids.get(fit.specimen) else fail sites.unknown_specimen()
     if not seen.add(specimen_id) {
       fail error.bad_request("a specimen is listed twice", code: "repeated_specimen")
     }
@@ -139,30 +136,44 @@ fn NewReference.checked_against(self, specimens: [Specimen]) -> Reference {
   Reference { tolerance: @tolerance, fits: fits.sorted_by(fit => fit.specimen_id) }
 }
 
-data FitRow is Row { site_id: Int, specimen_id: Int, kind: Kind, direction: Direction }
-
 // This works on a locked site too, since none of its means depends on its reference.
 fn set_reference(instructor: Staff<Text>, edit tx: Tx, prepared: Prepared) -> ReferenceView {
   claim never uses mean.combine
 
   Prepared { site_id, reference, drop, reply } = prepared
   _ = sites.find_to_change(edit tx, instructor, site_id)  // This holds the site's row.
+  check_none_left_out(edit tx, instructor, site_id, reference, drop)
+  save(edit tx, instructor, site_id, reference)
+  reply
+}
 
-  // This is read after that wait, so it has any reference that was saved meanwhile.
-  fits = access.reference_fits_to_edit(instructor)
+// Fails with 409 unless each specimen of the site's current reference is in `new` or in `drop`.
+// `tx` has to hold the site's row, or another reference could be saved after this has looked.
+fn check_none_left_out(
+  edit tx: Tx,
+  instructor: Staff<Text>,
+  site_id: Int,
+  new: Reference,
+  drop: [Text],
+) {
   current = tx.all<Text>("""
     select specimen.name
-    from {fits} fit join {access.specimens()} specimen on specimen.id = fit.specimen_id
+    from {access.reference_fits_to_edit(instructor)} fit
+    join {access.specimens()} specimen on specimen.id = fit.specimen_id
     where fit.site_id = {site_id}
     """)
-  named = Set.of(drop + reference.fits.map(fit => fit.specimen))
+  named = Set.of(drop + new.fits.map(fit => fit.specimen))
   if not current.all(specimen => named.has(specimen)) {
     fail error.conflict(
       "each specimen of the current reference needs a fit, or has to be named in drop",
       code: "specimen_left_out",
     )
   }
+}
 
+data FitRow is Row { site_id: Int, specimen_id: Int, kind: Kind, direction: Direction }
+
+fn save(edit tx: Tx, instructor: Staff<Text>, site_id: Int, reference: Reference) {
   tx.execute("""
     insert into {access.references_to_edit(instructor)} (site_id, tolerance)
     values ({site_id}, {reference.tolerance})
@@ -173,9 +184,9 @@ fn set_reference(instructor: Staff<Text>, edit tx: Tx, prepared: Prepared) -> Re
     FitRow { site_id, specimen_id: fit.specimen_id, kind: fit.kind, direction: fit.direction }
   })
 
+  fits = access.reference_fits_to_edit(instructor)
   tx.execute("delete from {fits} where site_id = {site_id}")
   _ = tx.insert_all(fits, rows)
-  reply
 }
 
 // Releasing a site again changes nothing.

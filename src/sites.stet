@@ -49,6 +49,11 @@ pub fn specimens_of(edit tx: Tx, site: Site) -> List<Specimen> {
   )
 }
 
+// For a fit that names none of its site's specimens, whether it's a student's or a reference's.
+pub fn unknown_specimen() -> error.Error {
+  error.bad_request("the site has no such specimen", code: "unknown_specimen")
+}
+
 fn view(edit tx: Tx, take site: Site) -> SiteView {
   specimens = specimens_of(edit tx, site)
   SiteView { site: format.Flat(site), specimens }
