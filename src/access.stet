@@ -9,9 +9,8 @@ import server/members_sql
 import server/row_ids
 import server/tables
 import server/verbs
-import ./angles { Direction }
-import ./references { Tolerance }
-import ./selection { Fit, Kind }
+import ./references { ReferenceFitRow, Tolerance }
+import ./selection { Fit }
 import ./sites { Site }
 
 // In order of rank, since the library knows a role by its number. Its `Staff` are the instructors.
@@ -145,24 +144,18 @@ fn reference_rows(site: Site) -> ReferenceRows {
   }
 }
 
-// A reference's fit for one specimen, with all that a search needs to judge a student's.
-pub data Answer is Row {
-  site_id: Int,
-  specimen_id: Int,
-  kind: Kind,
-  direction: Direction,
-  tolerance: Tolerance,
-}
+// A search takes the fits of many references at once, each with its reference's tolerance.
+pub data WithTolerance is Row { fit: ReferenceFitRow, tolerance: Tolerance }
 
-pub fn all_answers(_: Staff<Text>) -> sql.Rows<Answer> { answers_at(sites()) }
+pub fn all_reference_fits(_: Staff<Text>) -> sql.Rows<WithTolerance> { reference_fits_at(sites()) }
 
 // A few angles would give a reference away, so a student has only those of released sites.
-pub fn visible_answers(user: MaybeStaff<Text>) -> sql.Rows<Answer> {
-  if user.staff is some(instructor) { return all_answers(instructor) }
-  answers_at(sites().where("released_at is not null"))
+pub fn visible_reference_fits(user: MaybeStaff<Text>) -> sql.Rows<WithTolerance> {
+  if user.staff is some(instructor) { return all_reference_fits(instructor) }
+  reference_fits_at(sites().where("released_at is not null"))
 }
 
-fn answers_at(shown: sql.Rows<Sites>) -> sql.Rows<Answer> {
+fn reference_fits_at(shown: sql.Rows<Sites>) -> sql.Rows<WithTolerance> {
   """
     select fit.site_id, fit.specimen_id, fit.kind, fit.declination, fit.inclination,
       reference.tolerance

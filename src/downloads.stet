@@ -34,7 +34,8 @@ fn write<T: Csv>(edit sheet: csv.Writer, record: T) {
 
 fn download_fits(instructor: Staff<Text>, request: Request, wanted: Later<Search>) -> Response {
   parameters.allow_only(request, ["filter", "sort"])
-  submissions = search.submissions(access.all_fits(instructor), access.all_answers(instructor))
+  submissions =
+    search.submissions(access.all_fits(instructor), access.all_reference_fits(instructor))
   query = wanted.read().over(submissions)
   var sheet = csv.Writer.for_people(',')
   sheet.write_header<Submission>()

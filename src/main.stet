@@ -36,7 +36,7 @@ claim before access.class_fits(_, _) inside turns.read { true }
 
 // So can a read of a reference or of marks.
 claim before access.visible_reference(_, _) inside turns.read { true }
-claim before access.visible_answers(_) inside turns.read { true }
+claim before access.visible_reference_fits(_) inside turns.read { true }
 
 // Only these routes reach a reference, so no mean of students' fits depends on one.
 claim never uses access.visible_reference except [
@@ -50,8 +50,13 @@ claim never uses access.reference_of except [
   downloads.download_grades,
 ]
 
-claim never uses access.visible_answers except [search.list_fits]
-claim never uses access.all_answers except [access.visible_answers, downloads.download_fits]
+claim never uses access.visible_reference_fits except [search.list_fits]
+
+claim never uses access.all_reference_fits except [
+  access.visible_reference_fits,
+  downloads.download_fits,
+]
+
 claim never uses access.references_to_edit except [references.set_reference]
 claim never uses access.reference_fits_to_edit except [references.set_reference]
 

@@ -52,31 +52,32 @@ pub fn marks(submitted: [Fit], limit: Deviation, reference: Reference) -> List<M
   }
 
   latest = selection.newest_by_specimen(submitted)
-  reference.fits.map(answer => {
-    fit = latest.get(answer.specimen_id)
-      else return Mark { specimen: answer.specimen, fit_id: none, angle: none, verdict: :missing }
-    mark(fit, answer, limit, reference.tolerance)
+  reference.fits.map(reference_fit => {
+    specimen = reference_fit.specimen
+    fit = latest.get(reference_fit.specimen_id)
+      else return Mark { specimen, fit_id: none, angle: none, verdict: :missing }
+    mark(fit, reference_fit, limit, reference.tolerance)
   })
 }
 
-// Whether this marks the latest fit for the answer's specimen, or says that there's none.
+// Whether this marks the latest fit for this specimen of the reference, or says that there's none.
 spec fn Mark.is_for(
   self,
-  answer: ReferenceFit,
+  reference_fit: ReferenceFit,
   submitted: [Fit],
   limit: Deviation,
   tolerance: Tolerance,
 ) -> Bool {
-  @specimen == answer.specimen
+  @specimen == reference_fit.specimen
     and if @verdict == :missing {
       @fit_id is none
         and @angle is none
-        and every fit in submitted { fit.specimen_id != answer.specimen_id }
+        and every fit in submitted { fit.specimen_id != reference_fit.specimen_id }
     } else {
       any fit in submitted {
-        fit.specimen_id == answer.specimen_id
+        fit.specimen_id == reference_fit.specimen_id
           and selection.is_latest(fit, submitted)
-          and @judges(fit, answer.kind, limit, tolerance)
+          and @judges(fit, reference_fit.kind, limit, tolerance)
       }
     }
 }
@@ -119,19 +120,20 @@ pub proof fn marks_agree_with_mean(
   prove every fit in submitted { entered.map(used => used.id).has(fit.id) == entered.has(fit) }
 }
 
-fn mark(fit: Fit, answer: ReferenceFit, limit: Deviation, tolerance: Tolerance) -> Mark {
-  claim result.specimen == answer.specimen and result.judges(fit, answer.kind, limit, tolerance)
+fn mark(fit: Fit, reference_fit: ReferenceFit, limit: Deviation, tolerance: Tolerance) -> Mark {
+  claim result.specimen == reference_fit.specimen
+    and result.judges(fit, reference_fit.kind, limit, tolerance)
 
   // However wide the tolerance is, a line that points away from the reference's earns no credit,
   // and one that doesn't is never called reversed.
-  spec apart = fit.direction.angle_to(answer.direction)
+  spec apart = fit.direction.angle_to(reference_fit.direction)
   claim if fit.kind == :line and result.verdict == :matched { apart <= 900 }
   claim if result.verdict == :reversed { apart > 900 }
 
-  angle = angle_between(fit, answer)
+  angle = angle_between(fit, reference_fit)
   verdict: Verdict = if fit.deviation > limit {
     :over_limit
-  } else if fit.kind != answer.kind {
+  } else if fit.kind != reference_fit.kind {
     :other_kind
   } else if angle <= tolerance {
     :matched
@@ -141,14 +143,14 @@ fn mark(fit: Fit, answer: ReferenceFit, limit: Deviation, tolerance: Tolerance) 
     :off
   }
 
-  Mark { specimen: answer.specimen, fit_id: fit.id, angle, verdict }
+  Mark { specimen: reference_fit.specimen, fit_id: fit.id, angle, verdict }
 }
 
-fn angle_between(fit: Fit, answer: ReferenceFit) -> Angle {
-  claim if fit.kind == :plane or answer.kind == :plane { result <= 900 }
+fn angle_between(fit: Fit, reference_fit: ReferenceFit) -> Angle {
+  claim if fit.kind == :plane or reference_fit.kind == :plane { result <= 900 }
 
-  apart = fit.direction.angle_to(answer.direction)
-  match (fit.kind, answer.kind) {
+  apart = fit.direction.angle_to(reference_fit.direction)
+  match (fit.kind, reference_fit.kind) {
     (:line, :line) => apart
     (:plane, :plane) => min(apart, 1800 - apart)  // A pole and its opposite are the same plane.
     (:line, :plane) | (:plane, :line) => (apart - 900).abs()  // A circle is 900 from its pole.

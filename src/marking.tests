@@ -19,9 +19,9 @@ fn Shape.fit(self, id: Int, specimen_id: Int, deviation: Deviation = 10) -> Fit 
   Fit { id, student_id: "ann", specimen_id, kind: @kind, direction: @direction, deviation }
 }
 
-fn reference_with(answers: [Shape], tolerance: Tolerance) -> Reference {
-  fits = List.filled_by(answers.size, at => {
-    Shape { kind, direction } = answers[at]
+fn reference_with(reference_fits: [Shape], tolerance: Tolerance) -> Reference {
+  fits = List.filled_by(reference_fits.size, at => {
+    Shape { kind, direction } = reference_fits[at]
     ReferenceFit { specimen_id: at, specimen: "core {at}", kind, direction }
   })
 
@@ -31,11 +31,11 @@ fn reference_with(answers: [Shape], tolerance: Tolerance) -> Reference {
 // The site's limit is 50.
 fn judge(
   shape: Shape,
-  answer: Shape,
+  reference_fit: Shape,
   tolerance: Tolerance = 50,
   deviation: Deviation = 10,
 ) -> (Int, Verdict) {
-  [only] = marks([shape.fit(1, 0, deviation)], 50, reference_with([answer], tolerance))
+  [only] = marks([shape.fit(1, 0, deviation)], 50, reference_with([reference_fit], tolerance))
     else panic("the reference has one fit")
   (only.angle else panic("there's a fit"), only.verdict)
 }
@@ -71,11 +71,11 @@ test "a fit that's over the limit gets no other verdict, but keeps its angle" {
 }
 
 test "the reference's own fit matches, and its opposite is the same plane or a reversed line" (
-  answer: Shape,
+  reference_fit: Shape,
 ) {
-  expect judge(answer, answer, tolerance: 0) == (0, :matched)
-  expect judge(answer.opposite(), answer, tolerance: 0)
-    == if answer.kind == :plane { (0, :matched) } else { (1800, :reversed) }
+  expect judge(reference_fit, reference_fit, tolerance: 0) == (0, :matched)
+  expect judge(reference_fit.opposite(), reference_fit, tolerance: 0)
+    == if reference_fit.kind == :plane { (0, :matched) } else { (1800, :reversed) }
 }
 
 test "it doesn't matter which fit is the reference's, or which pole a plane is given by" (
@@ -89,8 +89,8 @@ test "it doesn't matter which fit is the reference's, or which pole a plane is g
   }
 }
 
-fn grade_of(submitted: [Fit], answers: [Shape]) -> Grade {
-  reference = reference_with(answers, 50)
+fn grade_of(submitted: [Fit], reference_fits: [Shape]) -> Grade {
+  reference = reference_with(reference_fits, 50)
   grade(submitted, 50, reference, reference.mean())
 }
 

@@ -25,13 +25,13 @@ type Near50 = Int where 49 <= it <= 52
 data Work { student: Student, site: Site, specimen: Specimen, kind: Kind, deviation: Near50 }
 
 // The kind of fit that a reference has for each specimen, if any, and whether `drop` names it.
-data Answers { kinds: [Kind?; 3], drops: [Bool; 3], tolerance: Tolerance }
+data WantedReference { kinds: [Kind?; 3], drops: [Bool; 3], tolerance: Tolerance }
 
 type Action =
   | submit(Work)
   | set_limit(Site, Near50)
   | lock(Site)
-  | set_reference(Site, Answers)
+  | set_reference(Site, WantedReference)
   | release(Site)
 
 type Actions = List<Action> where it.size <= 12
@@ -77,7 +77,7 @@ fn Class.act(edit self, action: Action) {
       expect lock_site(@prof, site.id).status() == 200
       site.is_locked = true
     }
-    :set_reference(at, answers) => @set_reference(at, answers)
+    :set_reference(at, wanted) => @set_reference(at, wanted)
     :release(at) => {
       edit site = @sites[Int(at)]
       site.is_released = site.is_locked and not site.reference.is_empty()
@@ -86,23 +86,23 @@ fn Class.act(edit self, action: Action) {
   }
 }
 
-fn Class.set_reference(edit self, at: Site, answers: Answers) {
+fn Class.set_reference(edit self, at: Site, wanted: WantedReference) {
   // Students' fits all point down, so some of them are the reverse of the last two of these.
   fits = Specimen.all.filter_map(specimen => {
-    kind = try answers.kinds[Int(specimen)]
+    kind = try wanted.kinds[Int(specimen)]
     (declination, inclination) = (@saved.size * 311 % 3600, 500 - 600 * Int(specimen))
     ReferenceFit { specimen: specimen.name, kind: kind.name, declination, inclination }
   })
 
   edit site = @sites[Int(at)]
-  drop: List<Text> = Specimen.all.filter(one => answers.drops[Int(one)]).map(one => one.name)
+  drop: List<Text> = Specimen.all.filter(one => wanted.drops[Int(one)]).map(one => one.name)
   named = drop + fits.map(fit => fit.specimen)
   is_whole = site.reference.all(fit => named.has(fit.specimen))
-  reply = helpers.put_reference(@prof, site.id, answers.tolerance, fits.reversed(), drop)
+  reply = helpers.put_reference(@prof, site.id, wanted.tolerance, fits.reversed(), drop)
   expect reply.status() == if fits.is_empty() { 400 } else if is_whole { 200 } else { 409 }
   if reply.status() != 200 { return }
   site.reference = fits
-  site.tolerance = answers.tolerance
+  site.tolerance = wanted.tolerance
 }
 
 fn Class.submit(edit self, work: Work) {
@@ -197,21 +197,25 @@ fn tenths(angle: F64) -> Int {
 }
 
 // Returns the cells for a mark's fit, angle and verdict.
-fn Class.mark(self, at: Site, student: Student, answer: ReferenceFit) -> Text {
+fn Class.mark(self, at: Site, student: Student, reference_fit: ReferenceFit) -> Text {
   fit = @saved.last_where(saved => {
     saved.work.site == at
       and saved.work.student == student
-      and saved.work.specimen.name == answer.specimen
+      and saved.work.specimen.name == reference_fit.specimen
   }) else return "||missing"
 
-  "{fit.id}|{@judge(fit, answer)}"
+  "{fit.id}|{@judge(fit, reference_fit)}"
 }
 
 // Returns the cells for a fit's angle and verdict.
-fn Class.judge(self, fit: SavedWork, answer: ReferenceFit) -> Text {
-  direction = Direction { declination: answer.declination, inclination: answer.inclination }
+fn Class.judge(self, fit: SavedWork, reference_fit: ReferenceFit) -> Text {
+  direction = Direction {
+    declination: reference_fit.declination,
+    inclination: reference_fit.inclination,
+  }
+
   nearness = cosine(fit.direction, direction)
-  lines = [fit.work.kind.name, answer.kind].count(kind => kind == "line")
+  lines = [fit.work.kind.name, reference_fit.kind].count(kind => kind == "line")
   angle = tenths([nearness.abs().acos(), nearness.abs().asin(), nearness.acos()][lines])
   tolerance = @sites[Int(fit.work.site)].tolerance
   verdicts: List<(Str, Bool)> = [
@@ -232,7 +236,9 @@ fn Class.check_grade(self, at: Site, student: Student, reference: Reply) -> (Lis
   own_mean = @prof.get("/sites/{site.id}/means/{student_id}")
   in_mean = json.decode<List<Int>>(own_mean.json_at("fit_ids"))
 
-  marks = site.reference.map(answer => "{answer.specimen}|{@mark(at, student, answer)}")
+  marks = site.reference.map(
+    reference_fit => "{reference_fit.specimen}|{@mark(at, student, reference_fit)}"
+  )
   expect marks_in_grade(reply) == marks
   for index in 0..marks.size {
     expect in_mean.any(id => reply.json_at("marks.{index}.fit_id") == "{id}")
@@ -288,8 +294,9 @@ fn Class.check_marks(self) {
 fn Class.found(self, fit: SavedWork, is_for_student: Bool = false) -> Text {
   site = @sites[Int(fit.work.site)]
   if is_for_student and not site.is_released { return "|" }
-  answer = site.reference.first_where(one => one.specimen == fit.work.specimen.name) else return "|"
-  @judge(fit, answer)
+  reference_fit =
+    site.reference.first_where(one => one.specimen == fit.work.specimen.name) else return "|"
+  @judge(fit, reference_fit)
 }
 
 fn check_worst_first(client: TestClient, found: [(Int, Text)]) {
@@ -360,10 +367,10 @@ test "they agree through a long term of revisions" {
       kinds[step % 3] = if step % 2 == 0 { none } else { :plane }
 
       // Each is sent with nothing dropped, and then with the specimen that it may leave out.
-      var answers = Answers { kinds, drops: [false; 3], tolerance: 900 - 10 * step }
-      actions.push(:set_reference(site, answers))
-      answers.drops[step % 3] = true
-      actions.push(:set_reference(site, answers))
+      var wanted = WantedReference { kinds, drops: [false; 3], tolerance: 900 - 10 * step }
+      actions.push(:set_reference(site, wanted))
+      wanted.drops[step % 3] = true
+      actions.push(:set_reference(site, wanted))
     }
 
     if step is 40 | 50 {

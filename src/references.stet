@@ -1,7 +1,6 @@
 // An instructor's own interpretation of a site, which students' fits are marked against. It's kept
 // apart from their fits, so it can't enter a mean, be found by a search or take one of their ids.
 import error
-import format
 import json { Json }
 import sql { Row }
 import server/db { Tx }
@@ -33,12 +32,27 @@ pub fn add_routes(edit router: http.Router<Text>) {
 // How far a fit may be from the reference's and still match, in tenths of a degree.
 pub type Tolerance = Int where 0 <= it <= 900
 
+// The instructor's fit for one specimen. Only a request, a reply and the table need another shape.
 pub data ReferenceFit is Row {
   specimen_id: Int,
   specimen: Text,
   kind: Kind,
   direction: Direction,  // A line's own direction, or a plane's pole.
 }
+
+// A ReferenceFit as a request or a reply has it. A request's declination may be any whole number.
+data ReferenceFitJson is Json {
+  specimen: Text,
+  kind: Kind,
+  declination: Int,
+  inclination: Inclination,
+}
+
+// Specimens are never removed, so a repeated request can always be shown their names.
+ReferenceFitJson is row_ids.Searchable { skip specimen }
+
+// A ReferenceFit as its table has it, with the site in place of the specimen's name.
+pub data ReferenceFitRow is Row { site_id: Int, specimen_id: Int, kind: Kind, direction: Direction }
 
 // The fits are in the order of the site's specimens.
 pub data Reference { tolerance: Tolerance, fits: List<ReferenceFit> }
@@ -62,16 +76,12 @@ pub fn find_or_404(edit tx: Tx, rows: ReferenceRows) -> Reference {
   find(edit tx, rows) else fail error.new(404, "the site has no reference", code: "no_reference")
 }
 
-data FitView is Json { specimen: Text, kind: Kind, direction: format.Flat<Direction> }
-
-// Specimens are never removed, so a repeated request can always be shown their names.
-FitView is row_ids.Searchable { skip specimen }
-
-data ReferenceView is Json { tolerance: Tolerance, fits: List<FitView>, mean: Mean }
+data ReferenceView is Json { tolerance: Tolerance, fits: List<ReferenceFitJson>, mean: Mean }
 
 fn Reference.view(self) -> ReferenceView {
   fits = @fits.map(fit => {
-    FitView { specimen: fit.specimen, kind: fit.kind, direction: format.Flat(fit.direction) }
+    Direction { declination, inclination } = fit.direction
+    ReferenceFitJson { specimen: fit.specimen, kind: fit.kind, declination, inclination }
   })
 
   ReferenceView { tolerance: @tolerance, fits, mean: @mean() }
@@ -93,8 +103,7 @@ fn show_reference(user: MaybeStaff<Text>, request: Request, id: Int) -> Referenc
   })
 }
 
-data NewFit is Json { specimen: Text, kind: Kind, declination: Int, inclination: Inclination }
-type NewFits = List<NewFit> where not it.is_empty(), "must have at least one fit"
+type NewFits = List<ReferenceFitJson> where not it.is_empty(), "must have at least one fit"
 data NewReference is Json { tolerance: Tolerance, fits: NewFits, drop: List<Text> = [] }
 
 data Prepared { site_id: Int, reference: Reference, drop: List<Text>, reply: ReferenceView }
@@ -171,8 +180,6 @@ fn check_none_left_out(
   }
 }
 
-data FitRow is Row { site_id: Int, specimen_id: Int, kind: Kind, direction: Direction }
-
 fn save(edit tx: Tx, instructor: Staff<Text>, site_id: Int, reference: Reference) {
   tx.execute("""
     insert into {access.references_to_edit(instructor)} (site_id, tolerance)
@@ -181,7 +188,12 @@ fn save(edit tx: Tx, instructor: Staff<Text>, site_id: Int, reference: Reference
     """)
 
   rows = reference.fits.map(fit => {
-    FitRow { site_id, specimen_id: fit.specimen_id, kind: fit.kind, direction: fit.direction }
+    ReferenceFitRow {
+      site_id,
+      specimen_id: fit.specimen_id,
+      kind: fit.kind,
+      direction: fit.direction,
+    }
   })
 
   fits = access.reference_fits_to_edit(instructor)

@@ -9,7 +9,7 @@ import server/db_query { column }
 import server/http { Later, MaybeStaff, Request }
 import server/owned
 import server/verbs { Verbs }
-import ./access { Answer, Fits }
+import ./access { Fits, WithTolerance }
 import ./angles { Angle, Declination, Deviation, Inclination }
 import ./marking { Verdict }
 import ./parameters
@@ -47,7 +47,10 @@ pub Submission is Json { writes_null = true }
 // `is_latest` and `is_over_limit` have to mean what they do in selection.stet, which model.tests
 // checks. `angle` and `verdict` have to be what marking.stet gives, which search.tests checks.
 // They're all worked out again here so that the database can filter, sort and page by them.
-pub fn submissions(fits: sql.Rows<Fits>, answers: sql.Rows<Answer>) -> sql.Rows<Submission> {
+pub fn submissions(
+  fits: sql.Rows<Fits>,
+  reference_fits: sql.Rows<WithTolerance>,
+) -> sql.Rows<Submission> {
   """
     select fit.id, fit.student_id, member.name as student, fit.site_id, site.name as site,
       specimen.name as specimen, fit.revision, fit.kind, fit.declination, fit.inclination,
@@ -61,9 +64,9 @@ pub fn submissions(fits: sql.Rows<Fits>, answers: sql.Rows<Answer>) -> sql.Rows<
     left join lateral (
       select angle, {verdict_by_angle} as verdict
       from (
-        select answer.kind, answer.tolerance, {tenths_apart} as apart
-        from {answers} answer
-        where answer.site_id = fit.site_id and answer.specimen_id = fit.specimen_id
+        select reference_fit.kind, reference_fit.tolerance, {tenths_apart} as apart
+        from {reference_fits} reference_fit
+        where reference_fit.site_id = fit.site_id and reference_fit.specimen_id = fit.specimen_id
         limit 1
       ) compared
       cross join lateral (select {angle_by_kind} as angle) by_kind
@@ -81,9 +84,9 @@ const replaces_fit: Sql = """
 // How far a fit's direction is from the reference's. Rounding error can take the cosine past 1.
 const tenths_apart: Sql = """
   round(1800 / pi() * acos(greatest(-1, least(1,
-    sin(fit.inclination * pi() / 1800) * sin(answer.inclination * pi() / 1800)
-      + cos(fit.inclination * pi() / 1800) * cos(answer.inclination * pi() / 1800)
-        * cos((fit.declination - answer.declination) * pi() / 1800)))))::integer
+    sin(fit.inclination * pi() / 1800) * sin(reference_fit.inclination * pi() / 1800)
+      + cos(fit.inclination * pi() / 1800) * cos(reference_fit.inclination * pi() / 1800)
+        * cos((fit.declination - reference_fit.declination) * pi() / 1800)))))::integer
   """
 
 // The fit's angle. A circle is 900 from its pole, and a pole and its opposite are the same plane.
@@ -210,7 +213,7 @@ fn list_fits(
   parameters.allow_only(request, ["filter", "sort", "limit", "after"])
   (search, page) = (wanted.read(), paging.read().page())
   turns.read(user.caller.id, () => {
-    visible = submissions(access.visible_fits(user), access.visible_answers(user))
+    visible = submissions(access.visible_fits(user), access.visible_reference_fits(user))
     search.over(visible).page<Submission>(page)
   })
 }

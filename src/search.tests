@@ -226,7 +226,13 @@ test "a student's search has angles and verdicts only at the sites that are rele
 }
 
 // A specimen's fit from a student, and the reference's.
-data Pair { kinds: (Kind, Kind), fit: Direction, answer: Direction, is_over_limit: Bool = false }
+data Pair {
+  kinds: (Kind, Kind),
+  fit: Direction,
+  reference_fit: Direction,
+  is_over_limit: Bool = false,
+}
+
 type Pairs = List<Pair> where 1 <= it.size <= 200
 
 fn check_against_marks(pairs: [Pair], tolerance: Tolerance) {
@@ -235,18 +241,18 @@ fn check_against_marks(pairs: [Pair], tolerance: Tolerance) {
     (ann, names) = (enroll(prof, "ann"), List.filled_by(pairs.size, at => "core {at}"))
     site = json.object().put("name", "Flow 1").put("max_deviation", 50).put("specimens", names)
     _ = prof.post("/sites", site.finish())
-    var answers = List<ReferenceFit>()
+    var reference_fits = List<ReferenceFit>()
     for at, pair in pairs {
-      Pair { kinds, fit, answer, is_over_limit } = pair
+      Pair { kinds, fit, reference_fit, is_over_limit } = pair
       deviation = if is_over_limit { 51 } else { 50 }
       _ = send_fit(ann, 1, names[at], fit.declination, fit.inclination, deviation, kinds.0.name)
-      answers.push(ReferenceFit {
-        ..line(names[at], answer.declination, answer.inclination),
+      reference_fits.push(ReferenceFit {
+        ..line(names[at], reference_fit.declination, reference_fit.inclination),
         kind: kinds.1.name,
       })
     }
 
-    _ = put_reference(prof, 1, tolerance, answers)
+    _ = put_reference(prof, 1, tolerance, reference_fits)
     marks = table_in(prof.get("/marks.csv"))[1..].map(row => row.split('|').list()[3..].join("|"))
     expect marks.size == pairs.size and marks_in_pages(prof, "id", 100) == marks
   })
@@ -262,9 +268,13 @@ fn in_every_kind(shapes: [(Int, Int, Int)]) -> List<Pair> {
   var pairs = List<Pair>()
   for (inclination, other, turn) in shapes {
     fit = Direction { declination: 3599, inclination }
-    answer = Direction { declination: (3599 + turn) % 3600, inclination: other }
+    reference_fit = Direction { declination: (3599 + turn) % 3600, inclination: other }
     for kind in Kind.all {
-      pairs.extend(Kind.all.map(other_kind => Pair { kinds: (kind, other_kind), fit, answer }))
+      pairs.extend(Kind.all.map(other_kind => Pair {
+        kinds: (kind, other_kind),
+        fit,
+        reference_fit,
+      }))
     }
   }
 
