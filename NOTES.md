@@ -74,6 +74,7 @@
 - Widely scattered planes can come to rest in more than one place. The portal starts at the mean of
   the lines and moves all the points at once, so a program that moves one at a time may differ there.
   If such fits are exactly symmetrical, the mean can stay balanced between two of those places.
+- The order in which the same fits were submitted can move their mean by a tenth of a degree.
 - The precision is rounded to one place. It's null for one fit, and for fits that agree exactly.
 - The cone is at most 1800, which is the whole sphere.
 

@@ -94,8 +94,8 @@ fn main() {
   http_config = http.Config { max_body: 65_536, staff_role: Int(Role.instructor) }
   http_config.validate(host)  // This comes first, since a migration can't be undone.
 
-  // Each write to a site, its specimens or its fits first holds the site's row, so they queue.
-  // Serializable transactions would keep conflicting when a class submits at once.
+  // Each write to a site, its specimens, its fits or its reference first holds the site's row, so
+  // they queue. Serializable transactions would keep conflicting when a class submits at once.
   var opened = db.open_from_settings(db.all_read_committed())
   opened.migrate<database.Migrations>()
   with Db = opened { accounts.appoint_head() }

@@ -47,21 +47,19 @@ const negligible = 1e-9
 pub fn of(submitted: [Fit], limit: Deviation) -> Listed {
   spec entered = selection.select(submitted, limit)
   spec mean = result.mean.value
+
+  // The ids are sorted, so that their order says nothing about the fits that were left out.
   claim result.fit_ids == entered.map(fit => fit.id).sorted()
+
   claim mean.lines == entered.count(fit => fit.kind == :line)
   claim mean.planes == entered.count(fit => fit.kind == :plane)
   claim (mean.status == :no_lines) == not entered.any(fit => fit.kind == :line)
-  claim (mean.cone is not none)
-    == (mean.status == :found and entered.size >= 3 and entered.any(fit => fit.kind == :line))
-
-  // The list's order says nothing about the fits that were left out.
-  claim result.fit_ids.is_sorted()
-
-  // Nobody is shown a confidence that rests on too little.
-  claim if mean.cone is not none { result.fit_ids.size >= 3 and mean.lines >= 1 }
-
   claim (mean.declination is not none) == (mean.status == :found)
   claim (mean.inclination is not none) == (mean.status == :found)
+
+  // Nobody is shown a confidence that rests on too little.
+  claim (mean.cone is not none)
+    == (mean.status == :found and entered.size >= 3 and entered.any(fit => fit.kind == :line))
 
   // The status and the numbers come from the fits that entered, and from no others.
   spec line_vectors =
@@ -185,7 +183,7 @@ spec fn is_dead_end(line_sum: Vector, poles: [Vector], mean: Vector) -> Bool {
 type NoMean = no_direction | too_slow
 
 // Returns the point that each plane contributes. All the points move at once, so the order of the
-// fits doesn't matter.
+// fits matters only through rounding, which can move a mean by a tenth of a degree.
 fn settle(line_sum: Vector, poles: [Vector], rounds: Int = max_rounds) -> List<Vector> {
   // Each plane has a point, which is its nearest to the evolving mean once that has stopped.
   claim if succeeds {

@@ -123,7 +123,7 @@ fn pair_of(vector: Vector) -> Pair {
 }
 
 // This takes no formula from the paper, so it would notice one that was misread in both programs.
-// With planes, the paper's cone is narrower than a true 95% one (NOTES.md, open question 5).
+// With planes, the paper's cone is narrower than a true 95% one, as README.md warns.
 test "k measures the scatter, and a cone of lines holds the true direction at 95 sites in 100" {
   (line_count, plane_count, percent) = each((3, 0, 95), (8, 0, 95), (4, 4, 90), (1, 12, 81))
   var rng = random.new(1953), hits = 0, variance = 0.0
